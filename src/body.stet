@@ -45,6 +45,15 @@ pub fn Body.outline(self) -> List<Vector> {
     + ribs.map(rib => @spine(rib.along) - across * rib.half_width)
 }
 
+pub data Disc { center: Vector, radius: F64 }
+
+// Discs that roughly fill the fish, for telling when two fish touch.
+pub fn Body.discs(self) -> List<Disc> {
+  [(-0.38, 0.13), (-0.14, 0.16), (0.1, 0.2), (0.34, 0.16)].map(((along, radius)) => {
+    Disc { center: @spine(along), radius: radius * @length() }
+  })
+}
+
 pub fn Body.is_inside(self, area: Rect) -> Bool { @outline().all(corner => area.has(corner)) }
 
 pub fn Body.is_at_rest(self) -> Bool { @velocity.x == 0.0 and @velocity.y == 0.0 and @spin == 0.0 }

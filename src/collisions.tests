@@ -1,0 +1,96 @@
+import ./body { Kilos }
+
+type Degrees = Int where 0 <= it < 360
+type Speed = Int where 1 <= it <= 50
+
+fn radians(angle: Degrees) -> F64 { F64(angle).to_radians() }
+
+fn momentum(fish: Body) -> Vector { fish.velocity * F64(fish.kilos) }
+
+fn energy(fish: Body) -> F64 {
+  swing = fish.spin * fish.length() / 4.0
+  F64(fish.kilos) * (fish.velocity.length_squared() + swing * swing) / 2.0
+}
+
+test "a fish that hits the curb nose first comes back, and the knock has its speed" {
+  var fish = Body {
+    kilos: 200,
+    middle: vec2(9.9, 20.0),
+    heading: radians(180),
+    velocity: vec2(-20.0, 0.0),
+  }
+
+  expect bounce_off_solids(edit fish) == 20.0
+  expect 5.0 < fish.velocity.x <= 6.0 and fish.is_inside(dock.floor)
+}
+
+test "a fish in the open isn't disturbed" {
+  start = Body { kilos: 200, middle: vec2(40.0, 20.0), velocity: vec2(9.0, 0.0) }
+  var fish = copy start, neighbor = Body { kilos: 200, middle: vec2(40.0, 24.1) }
+  expect bounce_off_solids(edit fish) == 0.0 and bounce_apart(edit fish, edit neighbor) == 0.0
+  expect fish == start
+}
+
+// Shoots a fish over thick glaze, from near a bay or else from the corner of the curbs.
+fn check_shot(kilos: Kilos, heading: Degrees, course: Degrees, speed: Speed, bay: Bay?) {
+  middle = if bay is some(near) {
+    near.area.center().mix(dock.floor.center(), 0.3)
+  } else {
+    vec2(12.0, 12.0)
+  }
+
+  velocity = vec2(radians(course).cos(), radians(course).sin()) * F64(speed)
+  var fish = Body { kilos, middle, heading: radians(heading), velocity }
+  while not fish.is_at_rest() and not dock.is_past_edge(fish.middle) {
+    before = energy(fish)
+    fish.slide(2.6, 0.01)
+    _ = bounce_off_solids(edit fish)
+    expect energy(fish) <= before
+    for corner in fish.outline() {
+      expect corner.x >= 5.0 and corner.y >= 6.0
+      expect not Bay.all.any(buyer => buyer.cart.has(corner))
+    }
+  }
+}
+
+test "no shot gets through a curb or a cart, or gains energy from one" (
+  kilos: Kilos,
+  heading: Degrees,
+  course: Degrees,
+  speed: Speed,
+  bay: Bay?,
+) {
+  check_shot(kilos, heading, course, speed, bay)
+}
+
+test "a fish that catches the corner of a cart is freed from both sides" {
+  check_shot(80, 1, 18, 16, :five)
+}
+
+test "two fish keep their momentum, lose energy and part" (
+  kilos: Kilos,
+  other_kilos: Kilos,
+  heading: Degrees,
+  other_heading: Degrees,
+  speed: Speed,
+) {
+  velocity = vec2(F64(speed), 0.0)
+  start = Body { kilos, middle: vec2(0.0, 0.0), heading: radians(heading), velocity }
+  var a = copy start
+  var b = Body { kilos: other_kilos, middle: vec2(11.0, 0.0), heading: radians(other_heading) }
+  while bounce_apart(edit a, edit b) == 0.0 {
+    a.slide(0.0, 0.01)
+    expect a.middle.x < b.middle.x
+  }
+
+  expect (momentum(a) + momentum(b) - momentum(start)).length() < 1e-6
+  expect energy(a) + energy(b) < energy(start)
+
+  for _ in 0..500 {
+    a.slide(14.0, 0.01)
+    b.slide(14.0, 0.01)
+    _ = bounce_apart(edit a, edit b)
+  }
+
+  expect not are_touching(a, b)
+}
