@@ -1,0 +1,43 @@
+// One fish of the catch, and the rules for what becomes of it.
+import ./body { Body }
+import ./dock { Bay }
+
+// A knock at more than this many paces a second leaves a bruise.
+const bruising_speed = 10.0
+
+pub type Status = waiting | on_dock | delivered | sunk
+
+// `bay` is the one whose number the fish carries.
+pub data Tuna { bay: Bay, body: Body, status: Status = :waiting, is_bruised: Bool = false }
+
+// The rule for a delivery, in the spec's words: the whole fish is at rest in its own bay.
+pub spec fn rests_in_its_bay(fish: Tuna) -> Bool {
+  area = fish.bay.area
+  fish.body.velocity.x == 0.0
+    and fish.body.velocity.y == 0.0
+    and fish.body.spin == 0.0
+    and every corner in fish.body.outline() {
+      area.left <= corner.x <= area.right and area.top <= corner.y <= area.bottom
+    }
+}
+
+// Decides whether a fish on the dock has been delivered, or has tipped into the harbor.
+pub fn Tuna.settle(edit self) {
+  claim identical(self, Tuna { ..old self, status: @status })
+  claim if old @status is :on_dock {
+    (@status is :delivered) == rests_in_its_bay(self)
+  } else {
+    @status == old @status
+  }
+
+  if @status is not :on_dock { return }
+  if @body.is_at_rest() and @body.is_inside(@bay.area) {
+    @status = :delivered
+  } else if dock.is_past_edge(@body.middle) {
+    @status = :sunk
+  }
+}
+
+pub fn Tuna.take_knock(edit self, speed: F64) {
+  if speed > bruising_speed { @is_bruised = true }
+}
