@@ -1,0 +1,53 @@
+// The morning's catch, and how it comes out of the auction hall.
+import random
+import vectors { vec2 }
+import ./body { Body }
+import ./collisions
+import ./dock { Bay, Rect, Vector }
+import ./tuna { Tuna }
+
+pub const catch_size = 40
+
+// Fish are set down here, each mark in front of its own door.
+pub const marks: [Vector; 3] = [vec2(16.0, 13.0), vec2(16.0, 22.0), vec2(16.0, 31.0)]
+
+// The most that a fish is set down askew, in radians.
+const max_tilt = 0.5
+
+// Returns the fish in the order that they'll come out. Every buyer has bought the same number.
+pub fn sell_catch(seed: u64) -> List<Tuna> {
+  claim result.size == catch_size
+  claim every fish in result { fish.status is :waiting and not fish.is_bruised }
+
+  var rng = random.new(seed)
+  var bays = List.filled_by(catch_size, lot => Bay.all[lot % Bay.all.size])
+  rng.shuffle(edit bays)
+
+  var sold = List<Tuna>()
+  for bay in bays {
+    kilos = rng.between(body.min_kilos, body.max_kilos)
+    heading = (rng.float() * 2.0 - 1.0) * max_tilt
+    sold.push(Tuna { bay, body: Body { kilos, middle: marks[0], heading } })
+  }
+
+  sold
+}
+
+// Sets the next waiting fish down, if there's a mark with room for it.
+pub fn bring_out_next(edit lots: [Tuna]) {
+  next = lots.find_where(fish => fish.status is :waiting) else return
+  mark =
+    marks.first_where(spot => has_room(lots, Body { ..lots[next].body, middle: spot })) else return
+  lots[next].body.middle = mark
+  lots[next].status = :on_dock
+}
+
+// The last fish has to be well clear, so that a new one doesn't land where the porter is working.
+fn has_room(lots: [Tuna], newcomer: Body) -> Bool {
+  mark = newcomer.middle
+  apron = Rect(dock.floor.left, mark.y - 4.5, mark.x + 14.0, mark.y + 4.5)
+  not lots.any(fish => {
+    fish.status is :on_dock
+      and (apron.has(fish.body.middle) or collisions.are_touching(fish.body, newcomer))
+  })
+}
