@@ -1,0 +1,119 @@
+// The morning's work: forty fish, the floor that they glaze, and the time until the trucks leave.
+import ./auction { catch_size }
+import ./collisions
+import ./dock { Vector }
+import ./glaze { Glaze }
+import ./tuna { Tuna, rests_in_its_bay }
+
+// The fastest fish moves about half a pace in a step, so it can't jump through anything.
+pub const steps_per_second = 100
+
+const shift_steps = 12 * 60 * steps_per_second
+const step_seconds = 1.0 / F64(steps_per_second)
+
+// Each fish keeps its place in `lots` for the whole shift, and that index is its lot.
+pub type Shift {
+  pub readonly lots: List<Tuna>,
+  pub readonly glaze: Glaze,
+  pub readonly steps_left: Size,
+}
+  claim @lots.size == catch_size
+
+  // Only a whole fish at rest in its own bay is ever counted as delivered.
+  claim every fish in @lots {
+    if fish.status is :delivered { rests_in_its_bay(fish) }
+  }
+
+  claim every method { is_fair_change(old @lots, @lots) }
+
+  // Once the trucks have left, nothing happens to any fish.
+  claim every method {
+    if old @steps_left == 0 { @steps_left == 0 and identical(@lots, old @lots) }
+  }
+
+// No fish changes its number or loses a bruise, and one that's delivered or sunk stays as it is.
+spec fn is_fair_change(before: [Tuna], after: [Tuna]) -> Bool {
+  after.size == before.size and every lot in 0..before.size {
+    after[lot].bay == before[lot].bay
+      and (after[lot].is_bruised or not before[lot].is_bruised)
+      and if before[lot].status is :delivered | :sunk { identical(after[lot], before[lot]) }
+  }
+}
+
+// A bruised fish is also under one of the other three headings.
+pub data Tally { delivered: Size, bruised: Size, sunk: Size, to_go: Size }
+
+// The pole meets the fish of `lot` at `point`, moving along the unit vector `direction`.
+pub data Push { lot: Size, point: Vector, direction: Vector, speed: F64 }
+
+pub fn Shift.new(seed: u64) -> Shift {
+  Shift { lots: auction.sell_catch(seed), glaze: Glaze.new(), steps_left: shift_steps }
+}
+
+pub fn Shift.tally(self) -> Tally {
+  claim result.delivered == @lots.count(fish => fish.status is :delivered)
+
+  // No fish is counted twice, and none goes missing.
+  claim result.delivered + result.sunk + result.to_go == 40
+
+  Tally {
+    delivered: @lots.count(fish => fish.status is :delivered),
+    bruised: @lots.count(fish => fish.is_bruised),
+    sunk: @lots.count(fish => fish.status is :sunk),
+    to_go: @lots.count(fish => fish.status is :waiting | :on_dock),
+  }
+}
+
+pub fn Shift.seconds_left(self) -> Int { @steps_left.ceil_div(steps_per_second) }
+
+pub fn Shift.is_over(self) -> Bool { @steps_left == 0 or @tally().to_go == 0 }
+
+pub fn Shift.push(edit self, push: Push) {
+  require push.lot < @lots.size and @lots[push.lot].status is :on_dock
+
+  if @steps_left == 0 { return }
+  @lots[push.lot].body.push(push.point, push.direction, push.speed)
+}
+
+pub fn Shift.step(edit self) {
+  // A fish that has come to rest in its bay in time is never left uncounted.
+  claim if old @steps_left > 0 {
+    every fish in @lots { not (fish.status is :on_dock and rests_in_its_bay(fish)) }
+  }
+
+  if @steps_left == 0 { return }
+  @steps_left -= 1
+
+  auction.bring_out_next(edit @lots)
+  for edit fish in @lots { slide(edit fish, edit @glaze) }
+  bounce_off_each_other(edit @lots)
+  for edit fish in @lots {
+    // The curbs come last, since one fish can press another into them.
+    if fish.status is :on_dock {
+      fish.take_knock(collisions.bounce_off_solids(edit fish.body))
+    }
+
+    fish.settle()
+  }
+}
+
+fn slide(edit fish: Tuna, edit floor: Glaze) {
+  if fish.status is not :on_dock or fish.body.is_at_rest() { return }
+  start = fish.body.middle
+  fish.body.slide(floor.friction_under(start), step_seconds)
+  floor.add_trail(start, fish.body.middle)
+}
+
+fn bounce_off_each_other(edit lots: [Tuna]) {
+  for second in 0..lots.size {
+    if lots[second].status is not :on_dock { continue }
+    for first in 0..second {
+      if lots[first].status is not :on_dock { continue }
+      lots.edit_two(first, second, (a, b) => {
+        speed = collisions.bounce_apart(edit a.body, edit b.body)
+        a.take_knock(speed)
+        b.take_knock(speed)
+      })
+    }
+  }
+}
