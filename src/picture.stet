@@ -1,0 +1,118 @@
+// A picture of the scene in square pixels, two to a terminal cell, at any scale.
+import vectors { vec2 }
+import extra/tui { Frame, Style }
+import ./dock { Rect, Vector }
+
+// `color` is one of the terminal's 256, and `glyph` stands in for it on a terminal with fewer. A
+// cell has room for only one glyph, and the later row wins.
+pub table Ink | color: u8 | glyph: Str {
+  concrete    | 237       | " "
+  street      | 233       | " "
+  glaze_1     | 60        | "."
+  glaze_2     | 67        | ":"
+  glaze_3     | 74        | ";"
+  glaze_4     | 117       | "="
+  glaze_5     | 195       | "%"
+  water       | 18        | "~"
+  wave        | 26        | "-"
+  door        | 16        | " "
+  timber      | 94        | "#"
+  stripe      | 178       | "/"
+  paint       | 245       | "+"
+  bay_1       | 203       | "1"
+  bay_2       | 214       | "2"
+  bay_3       | 77        | "3"
+  bay_4       | 213       | "4"
+  bay_5       | 227       | "5"
+  guide       | 208       | "o"
+  splash      | 159       | "*"
+  back        | 25        | "█"
+  belly       | 250       | "█"
+  bruise      | 127       | "▒"
+  pole        | 180       | "x"
+  porter      | 196       | "@"
+}
+
+// Text that's printed over the pixels, in black on the ink's color.
+data Label { column: Int, row: Int, text: Text, ink: Ink }
+
+// `scale` is the number of pixels in a pace.
+pub type Picture { pub readonly scale: F64, pixels: List<List<Ink>>, labels: List<Label> }
+
+// The largest picture of the whole scene that fits in this many cells.
+pub fn Picture.new(columns: Size, rows: Size, background: Ink) -> Picture {
+  scale = min(F64(columns) / F64(dock.width), F64(rows * 2) / F64(dock.height))
+  width = (F64(dock.width) * scale).round().to_int_clamped(0, columns)
+  height = (F64(dock.height) * scale / 2.0).round().to_int_clamped(0, rows) * 2
+  Picture { scale, pixels: List.filled(height, List.filled(width, background)), labels: [] }
+}
+
+fn Picture.pixel(self, coordinate: F64) -> Int { (coordinate * @scale).floor().to_int_clamped() }
+
+// Whatever falls outside the picture is cut off.
+fn Picture.set(edit self, x: Int, y: Int, ink: Ink) {
+  if 0 <= y < @pixels.size and 0 <= x < @pixels[y].size { @pixels[y][x] = ink }
+}
+
+pub fn Picture.dot(edit self, point: Vector, ink: Ink) {
+  @set(@pixel(point.x), @pixel(point.y), ink)
+}
+
+// Asks `ink_at` about each pixel whose center is in `area`. An answer of none leaves it as it was.
+pub fn Picture.shade(edit self, area: Rect, ink_at: fn(Vector) -> Ink?) {
+  for y in @pixel(area.top)..=@pixel(area.bottom) {
+    for x in @pixel(area.left)..=@pixel(area.right) {
+      center = (vec2(F64(x), F64(y)) + 0.5) / @scale
+      if area.has(center) and ink_at(center) is some(ink) { @set(x, y, ink) }
+    }
+  }
+}
+
+pub fn Picture.fill(edit self, area: Rect, ink: Ink) { @shade(area, _ => ink) }
+
+// Draws one pixel in each `spacing`.
+pub fn Picture.line(edit self, from: Vector, to: Vector, ink: Ink, spacing: Int = 1) {
+  require spacing >= 1
+
+  count = max(@pixel((to - from).max_abs_component()) + 1, 1)
+  for step in 0..=count {
+    if step % spacing == 0 { @dot(from.mix(to, F64(step) / F64(count)), ink) }
+  }
+}
+
+pub fn Picture.label(edit self, center: Vector, text: Str, ink: Ink) {
+  column = @pixel(center.x) - text.char_count() / 2
+  @labels.push(Label { column, row: @pixel(center.y) / 2, text, ink })
+}
+
+pub fn Picture.to_frame(self, has_color: Bool) -> Frame {
+  var frame = Frame.new((@pixels.first()?.size else 0, @pixels.size / 2))
+  for row in 0..frame.rows {
+    for column, upper in @pixels[row * 2] {
+      lower = @pixels[row * 2 + 1][column]
+      if has_color {
+        style = Style { color: :numbered(upper.color), background: :numbered(lower.color) }
+        frame.put(column, row, if upper == lower { " " } else { "▀" }, style)
+      } else {
+        frame.put(
+          column,
+          row,
+          if Int(upper) > Int(lower) { upper.glyph } else { lower.glyph },
+          Style {},
+        )
+      }
+    }
+  }
+
+  for label in @labels {
+    style = if has_color {
+      Style { color: :numbered(16), background: :numbered(label.ink.color), bold: true }
+    } else {
+      Style { reverse: true }
+    }
+
+    frame.put(label.column, label.row, label.text, style)
+  }
+
+  frame
+}

@@ -1,0 +1,92 @@
+// The player: where they stand, how they run, and how they hold the pole.
+import vectors { vec2 }
+import ./dock { Rect, Vector }
+import ./shift { Push }
+import ./tuna { Tuna }
+
+pub table Direction | pace: Vector {
+  north             | vec2(0.0, -1.0)
+  south             | vec2(0.0, 1.0)
+  west              | vec2(-1.0, 0.0)
+  east              | vec2(1.0, 0.0)
+}
+
+// `along` is a place on the fish's spine, as a fraction of its length.
+pub table Aim | along: F64 {
+  middle      | 0.0
+  tail        | -0.4
+}
+
+pub const max_strength = 9
+
+pub type Strength = Int where 1 <= it <= max_strength
+
+const pole_length = 10.0
+
+// The porter can stand on the rim around the floor, and so can get behind any fish.
+const footing =
+  Rect(dock.floor.left - 1.0, dock.floor.top - 1.0, dock.floor.right + 1.0, dock.floor.bottom + 1.0)
+
+// A terminal doesn't report that a key is held, so one that repeats within this many beats is
+// taken to be.
+const repeat_beats = 3
+
+pub type Porter {
+  pub readonly position: Vector = vec2(8.0, 22.0),
+  pub readonly aim: Aim = :middle,
+  pub strength: Strength = 5,
+  facing: Direction = :east,
+  beats_since_key: Size = repeat_beats + 1,
+  is_running: Bool = false,
+}
+
+pub fn Porter.new() -> Porter { Porter {} }
+
+// A tap takes one pace, for lining up. A held key runs, at a speed that doesn't depend on how fast
+// the keyboard repeats.
+pub fn Porter.steer(edit self, direction: Direction) {
+  @is_running = direction == @facing and @beats_since_key <= repeat_beats
+  @facing = direction
+  @beats_since_key = 0
+  if not @is_running { @take_pace() }
+}
+
+pub fn Porter.beat(edit self) {
+  @beats_since_key += 1
+  if @is_running and @beats_since_key <= repeat_beats { @take_pace() }
+}
+
+fn Porter.take_pace(edit self) {
+  next = @position + @facing.pace
+  if footing.has(next) { @position = next }
+}
+
+pub fn Porter.switch_aim(edit self) {
+  @aim = if @aim is :middle { :tail } else { :middle }
+}
+
+// The push that the porter would give now: on the nearest fish, straight away from where they
+// stand. There's none if that fish is out of reach, or they're standing on the very spot.
+pub fn Porter.line_up(self, lots: [Tuna]) -> Push? {
+  claim if result is some(push) { push.lot < lots.size and lots[push.lot].status is :on_dock }
+
+  lot = try @nearest(lots)
+  point = lots[lot].body.spine(@aim.along)
+  pole = point - @position
+  if pole.length() > pole_length { return none }
+  Push { lot, point, direction: try pole.normalize(), speed: 2.0 + 5.0 * F64(@strength) }
+}
+
+fn Porter.nearest(self, lots: [Tuna]) -> Size? {
+  claim if result is some(lot) { lot < lots.size and lots[lot].status is :on_dock }
+
+  var nearest: Size? = none, least = F64.infinity()
+  for lot, fish in lots {
+    invariant if nearest is some(found) { found < lots.size and lots[found].status is :on_dock }
+
+    distance = (fish.body.middle - @position).length()
+    if fish.status is :on_dock and distance < least { (nearest, least) = (lot, distance) }
+  }
+
+  nearest
+}

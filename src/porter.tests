@@ -1,0 +1,70 @@
+import ./body { Body }
+import ./tuna { Status }
+
+fn lying(x: F64, y: F64, status: Status = :on_dock) -> Tuna {
+  Tuna { bay: :one, body: Body { kilos: 200, middle: vec2(x, y) }, status }
+}
+
+fn hold(edit player: Porter, direction: Direction, beats: Int, beats_per_repeat: Int = 1) {
+  for beat in 0..beats {
+    if beat % beats_per_repeat == 0 { player.steer(direction) }
+    player.beat()
+  }
+}
+
+test "each tap takes one pace" {
+  var player = Porter.new()
+  hold(edit player, :east, 20, beats_per_repeat: 4)
+  player.steer(:south)
+  player.steer(:west)
+  expect player.position == vec2(12.0, 23.0)
+}
+
+test "a held key runs a pace a beat on any keyboard, and stops soon after it's let go" {
+  var player = Porter.new()
+  hold(edit player, :east, 30, each(1..=3))
+  for _ in 0..50 { player.beat() }
+  expect 36.0 <= player.position.x <= 40.0
+}
+
+test "the porter stops on the rim, a pace beyond any fish" {
+  (direction, end) = each(
+    (Direction.north, (8.0, 5.0)),
+    (Direction.south, (8.0, 39.0)),
+    (Direction.west, (4.0, 22.0)),
+    (Direction.east, (75.0, 22.0)),
+  )
+  var player = Porter.new()
+  hold(edit player, direction, 100)
+  expect (player.position.x, player.position.y) == end
+}
+
+test "the pole goes to the nearest fish that's on the dock, and pushes it away" {
+  lots = [lying(9.0, 22.0, each(:waiting, :delivered, :sunk)), lying(16.0, 22.0), lying(8.0, 17.0)]
+  expect Porter.new().line_up(lots)
+    == Push { lot: 2, point: vec2(8.0, 17.0), direction: vec2(0.0, -1.0), speed: 27.0 }
+}
+
+test "the aim switches to the tail and back" {
+  var player = Porter.new()
+  player.switch_aim()
+  expect player.line_up([lying(16.0, 22.0)])?.point == vec2(12.0, 22.0)
+  player.switch_aim()
+  expect player.line_up([lying(16.0, 22.0)])?.point == vec2(16.0, 22.0)
+}
+
+test "there's no push with no fish, one out of reach, or one underfoot" {
+  expect Porter.new().line_up([]) is none
+  expect Porter.new().line_up([lying(18.0, 22.0)]) is not none
+  expect Porter.new().line_up([lying(18.1, 22.0)]) is none
+  expect Porter.new().line_up([lying(8.0, 22.0)]) is none
+}
+
+test "a fish on the very corner of the dock can be pushed back in" {
+  var player = Porter.new()
+  hold(edit player, :east, 100)
+  hold(edit player, :south, 100)
+  expect player.line_up([lying(74.0, 38.0)]) is some(push)
+    and push.direction.x < 0.0
+    and push.direction.y < 0.0
+}
