@@ -45,6 +45,21 @@ pub fn Body.outline(self) -> List<Vector> {
     + ribs.map(rib => @spine(rib.along) - across * rib.half_width)
 }
 
+// Returns the place on the fish that covers `point`, if any, in fractions of its length. Its x is
+// along the spine, and its y is across it.
+pub fn Body.place_over(self, point: Vector) -> Vector? {
+  offset = (point - @middle) / @length()
+  place = vec2(offset.dot(@forward()), @forward().cross(offset))
+  for index in 1..ribs.size {
+    (behind, ahead) = (ribs[index - 1], ribs[index])
+    share = (place.x - behind.along) / (ahead.along - behind.along)
+    half_width = behind.half_width + (ahead.half_width - behind.half_width) * share
+    if 0.0 <= share <= 1.0 and place.y.abs() <= half_width { return place }
+  }
+
+  none
+}
+
 pub data Disc { center: Vector, radius: F64 }
 
 // Discs that roughly fill the fish, for telling when two fish touch.

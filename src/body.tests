@@ -58,3 +58,14 @@ test "every fish fits every bay one way, and not the other" (kilos: Kilos, bay: 
   level = Body { kilos, middle: bay.area.center() }
   expect level.is_inside(bay.area) != Body { ..level, heading: pi / 2.0 }.is_inside(bay.area)
 }
+
+test "a fish covers all that's within its outline, and nothing beyond" (kilos: Kilos, turn: u8) {
+  fish = Body { kilos, middle: vec2(30.0, 20.0), heading: F64(turn) }
+  for corner in fish.outline() {
+    on_spine = fish.middle + fish.forward() * (corner - fish.middle).dot(fish.forward())
+    expect fish.place_over(fish.middle.mix(on_spine.mix(corner, 0.99), 0.999)) is not none
+    expect fish.place_over(on_spine.mix(corner, 1.01)) is none
+  }
+
+  expect fish.place_over(fish.spine(0.51)) is none and fish.place_over(fish.spine(-0.51)) is none
+}

@@ -18,7 +18,7 @@ pub table Ink | color: u8 | glyph: Str {
   door        | 16        | " "
   timber      | 94        | "#"
   stripe      | 178       | "/"
-  paint       | 245       | "+"
+  wheel       | 245       | "+"
   bay_1       | 203       | "1"
   bay_2       | 214       | "2"
   bay_3       | 77        | "3"

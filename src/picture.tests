@@ -22,7 +22,7 @@ test "a line has no gaps, and is cut off at the edge" {
 
 test "a label is centered over the pixels" {
   var picture = Picture.new(80, 21, :concrete)
-  picture.label(vec2(3.5, 0.5), "abc", :paint)
+  picture.label(vec2(3.5, 0.5), "abc", :timber)
   picture.fill(Rect(0.0, 0.0, 7.0, 2.0), :timber)
   expect top_row(picture) == "##abc##"
 }

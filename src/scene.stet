@@ -1,0 +1,102 @@
+// Paints the dock, the fish and the porter.
+import vectors { vec2 }
+import ./auction
+import ./body { Body }
+import ./dock { Bay, Rect, Vector, floor }
+import ./glaze { Coats, Glaze }
+import ./picture { Ink, Picture }
+import ./porter { Porter }
+import ./shift { Shift }
+import ./tuna { Tuna }
+
+const whole_scene = Rect(0.0, 0.0, F64(dock.width), F64(dock.height))
+
+pub table bay_ink(bay: Bay) -> Ink {
+  :one   => :bay_1
+  :two   => :bay_2
+  :three => :bay_3
+  :four  => :bay_4
+  :five  => :bay_5
+}
+
+table floor_ink(coats: Coats) -> Ink {
+  0 => :concrete
+  1 => :glaze_1
+  2 => :glaze_2
+  3 => :glaze_3
+  4 => :glaze_4
+  5 => :glaze_5
+}
+
+pub fn paint(edit canvas: Picture, morning: Shift, player: Porter) {
+  canvas.shade(whole_scene, point => ground_ink(point, morning.glaze, morning.seconds_left()))
+  for bay in Bay.all { paint_bay(edit canvas, bay) }
+  for fish in morning.lots {
+    if fish.status is :on_dock { paint_fish(edit canvas, fish) }
+  }
+
+  paint_porter(edit canvas, player.position, player.line_up(morning.lots)?.point)
+}
+
+fn square_around(center: Vector, radius: F64) -> Rect {
+  Rect(center.x - radius, center.y - radius, center.x + radius, center.y + radius)
+}
+
+fn ground_ink(point: Vector, ice: Glaze, seconds: Int) -> Ink {
+  (x, y) = (point.x.to_int_clamped(), point.y.to_int_clamped())
+  if floor.has(point) { return floor_ink(ice.coats_at(point)) }
+  if dock.is_past_edge(point - 1.0) {
+    return if (x + y * y * 3 + seconds) % 13 < 2 { :wave } else { :water }
+  }
+
+  if point.x < floor.left - 1.0 {
+    return if auction.marks.any(mark => (mark.y - point.y).abs() < 3.0) { :door } else { :street }
+  }
+
+  if point.y < floor.top - 1.0 { return :street }
+  if dock.is_past_edge(point) {
+    return if (x + y) % 4 < 2 { :stripe } else { :street }
+  }
+
+  :timber
+}
+
+// The line is painted just outside the bay, so a fish that covers none of it is in.
+fn paint_bay(edit canvas: Picture, bay: Bay) {
+  Rect { left, top, right, bottom } = bay.area
+  line = 1.0 / canvas.scale
+  canvas.shade(Rect(left - line, top - line, right + line, bottom + line), point => {
+    if floor.has(point) and not bay.area.has(point) { bay_ink(bay) } else { none }
+  })
+
+  canvas.fill(bay.cart, bay_ink(bay))
+  for x in [bay.cart.left - 1.0, bay.cart.right] {
+    canvas.fill(Rect(x, bay.cart.top + 1.0, x + 1.0, bay.cart.bottom - 1.0), :wheel)
+  }
+
+  canvas.label(bay.cart.center(), " No.{bay.number} ", bay_ink(bay))
+}
+
+// Gives `ink_at` each place on the fish, in the terms of `Body.place_over`.
+fn paint_shape(edit canvas: Picture, shape: Body, ink_at: fn(Vector) -> Ink) {
+  canvas.shade(square_around(shape.middle, shape.length() * 0.6), point => {
+    shape.place_over(point).map(place => ink_at(place))
+  })
+}
+
+fn paint_fish(edit canvas: Picture, fish: Tuna) {
+  paint_shape(edit canvas, fish.body, place => skin_ink(fish, place))
+  canvas.label(fish.body.middle, "{fish.bay.number}", bay_ink(fish.bay))
+}
+
+// The tail has the color of the fish's bay.
+fn skin_ink(fish: Tuna, place: Vector) -> Ink {
+  if place.x < -0.33 { return bay_ink(fish.bay) }
+  if place.y > 0.0 { :belly } else if fish.is_bruised { :bruise } else { :back }
+}
+
+// With no fish in reach, the pole is carried on the shoulder.
+fn paint_porter(edit canvas: Picture, position: Vector, pole_tip: Vector?) {
+  canvas.line(position, pole_tip else (position + vec2(3.0, -3.0)), :pole)
+  canvas.fill(square_around(position, 1.0), :porter)
+}
