@@ -24,7 +24,8 @@ pub table Ink | color: u8 | glyph: Str {
   bay_3       | 77        | "3"
   bay_4       | 213       | "4"
   bay_5       | 227       | "5"
-  guide       | 208       | "o"
+  sight       | 187       | "·"
+  ghost       | 243       | "░"
   splash      | 159       | "*"
   back        | 25        | "█"
   belly       | 250       | "█"

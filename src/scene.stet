@@ -6,7 +6,7 @@ import ./dock { Bay, Rect, Vector, floor }
 import ./glaze { Coats, Glaze }
 import ./picture { Ink, Picture }
 import ./porter { Porter }
-import ./shift { Shift }
+import ./shift { Push, Shift }
 import ./tuna { Tuna }
 
 const whole_scene = Rect(0.0, 0.0, F64(dock.width), F64(dock.height))
@@ -31,11 +31,17 @@ table floor_ink(coats: Coats) -> Ink {
 pub fn paint(edit canvas: Picture, morning: Shift, player: Porter) {
   canvas.shade(whole_scene, point => ground_ink(point, morning.glaze, morning.seconds_left()))
   for bay in Bay.all { paint_bay(edit canvas, bay) }
+
+  push = player.line_up(morning.lots)
+  if push is some(planned) {
+    paint_guide(edit canvas, morning.lots[planned.lot].body, planned)
+  }
+
   for fish in morning.lots {
     if fish.status is :on_dock { paint_fish(edit canvas, fish) }
   }
 
-  paint_porter(edit canvas, player.position, player.line_up(morning.lots)?.point)
+  paint_porter(edit canvas, player.position, push?.point)
 }
 
 fn square_around(center: Vector, radius: F64) -> Rect {
@@ -82,6 +88,19 @@ fn paint_shape(edit canvas: Picture, shape: Body, ink_at: fn(Vector) -> Ink) {
   canvas.shade(square_around(shape.middle, shape.length() * 0.6), point => {
     shape.place_over(point).map(place => ink_at(place))
   })
+}
+
+// Shows the line of a push, and where it would end on dry concrete. Allowing for the glaze is the
+// player's job.
+fn paint_guide(edit canvas: Picture, fish: Body, push: Push) {
+  for paces in 0..dock.width by 3 {
+    point = fish.middle + push.direction * F64(paces)
+    if floor.has(point) { canvas.dot(point, :sight) }
+  }
+
+  var pushed = copy fish
+  pushed.push(push.point, push.direction, push.speed)
+  paint_shape(edit canvas, pushed.coasted(glaze.dry_friction), _ => :ghost)
 }
 
 fn paint_fish(edit canvas: Picture, fish: Tuna) {

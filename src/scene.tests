@@ -28,8 +28,10 @@ test "the porter holds the pole to the nearest fish" {
 }
 
 test "a fish's trail can be seen" {
-  var morning = opening()
-  expect glyph_at(drawn(morning), 23, 22) != '.'
+  // The porter stands back, so that the guide doesn't cover the trail.
+  var morning = opening(), player = Porter.new()
+  for direction in [porter.Direction.west, :north, :west, :south, :west] { player.steer(direction) }
+  expect glyph_at(drawn(morning, player), 23, 22) != '.'
   morning.push(shift.Push {
     lot: 1,
     point: vec2(16.0, 22.0),
@@ -38,5 +40,17 @@ test "a fish's trail can be seen" {
   })
 
   for _ in 0..300 { morning.step() }
-  expect glyph_at(drawn(morning), 23, 22) == '.'
+  expect glyph_at(drawn(morning, player), 23, 22) == '.'
+}
+
+test "on dry concrete, the fish stops on its ghost" {
+  var morning = opening(), player = Porter.new()
+  player.strength = each(5..=9)
+  before = drawn(morning, player)
+  morning.push(player.line_up(morning.lots) else panic("the porter starts at a fish"))
+  for _ in 0..300 { morning.step() }
+
+  x = morning.lots[1].body.middle.x.to_int_clamped()
+  expect [x - 2, x, x + 2].all(column => glyph_at(before, column, 22) == '░')
+  expect [x - 6, x + 6].all(column => glyph_at(before, column, 22) != '░')
 }
