@@ -4,6 +4,7 @@ import ./auction
 import ./body { Body }
 import ./dock { Bay, Rect, Vector, floor }
 import ./glaze { Coats, Glaze }
+import ./news { Event }
 import ./picture { Ink, Picture }
 import ./porter { Porter }
 import ./shift { Push, Shift }
@@ -11,7 +12,9 @@ import ./tuna { Tuna }
 
 const whole_scene = Rect(0.0, 0.0, F64(dock.width), F64(dock.height))
 
-pub table bay_ink(bay: Bay) -> Ink {
+const ripple_beats = 14
+
+table bay_ink(bay: Bay) -> Ink {
   :one   => :bay_1
   :two   => :bay_2
   :three => :bay_3
@@ -30,7 +33,11 @@ table floor_ink(coats: Coats) -> Ink {
 
 pub fn paint(edit canvas: Picture, morning: Shift, player: Porter) {
   canvas.shade(whole_scene, point => ground_ink(point, morning.glaze, morning.seconds_left()))
-  for bay in Bay.all { paint_bay(edit canvas, bay) }
+  for bay in Bay.all {
+    paint_bay(edit canvas, bay)
+    load = morning.lots.count(fish => fish.bay == bay and fish.status is :delivered)
+    paint_cart(edit canvas, bay, load)
+  }
 
   push = player.line_up(morning.lots)
   if push is some(planned) {
@@ -42,6 +49,21 @@ pub fn paint(edit canvas: Picture, morning: Shift, player: Porter) {
   }
 
   paint_porter(edit canvas, player.position, push?.point)
+}
+
+// A ring that spreads from where something has just happened.
+pub fn paint_ripple(edit canvas: Picture, event: Event) {
+  if event.age >= ripple_beats { return }
+  ink: Ink = match event.kind {
+    :delivered => bay_ink(event.bay)
+    :bruised => :bruise
+    :sunk => :splash
+  }
+
+  radius = 2.0 + F64(event.age) * 0.4
+  canvas.shade(square_around(event.place, radius), point => {
+    if radius - 0.8 < (point - event.place).length() < radius { ink } else { none }
+  })
 }
 
 fn square_around(center: Vector, radius: F64) -> Rect {
@@ -67,15 +89,19 @@ fn ground_ink(point: Vector, ice: Glaze, seconds: Int) -> Ink {
   :timber
 }
 
-// The line is painted just outside the bay, so a fish that covers none of it is in.
+// The line is painted just outside the bay, so a fish that covers any of it isn't in.
 fn paint_bay(edit canvas: Picture, bay: Bay) {
   Rect { left, top, right, bottom } = bay.area
   line = 1.0 / canvas.scale
   canvas.shade(Rect(left - line, top - line, right + line, bottom + line), point => {
     if floor.has(point) and not bay.area.has(point) { bay_ink(bay) } else { none }
   })
+}
 
+// A cart is as many paces wide as its buyer has fish, so it fills from one side to the other.
+fn paint_cart(edit canvas: Picture, bay: Bay, load: Size) {
   canvas.fill(bay.cart, bay_ink(bay))
+  canvas.fill(Rect { ..bay.cart, right: bay.cart.left + F64(load) }, :belly)
   for x in [bay.cart.left - 1.0, bay.cart.right] {
     canvas.fill(Rect(x, bay.cart.top + 1.0, x + 1.0, bay.cart.bottom - 1.0), :wheel)
   }

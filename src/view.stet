@@ -2,6 +2,8 @@
 import extra/term_ui as ui
 import extra/tui { Frame, Key, Run, Style }
 import ./app { App }
+import ./dock { Bay }
+import ./news { Event }
 import ./picture { Picture }
 import ./porter { Direction, Porter, max_strength }
 import ./scene
@@ -9,6 +11,8 @@ import ./shift { Shift }
 
 // The clock turns red with this many seconds left.
 const hurry_seconds = 60
+
+const key_help = "arrows run · space push · tab middle/tail · 1-9 strength · q quit"
 
 const muted = Style { dim: true }
 const strong = Style { bold: true }
@@ -25,11 +29,7 @@ pub fn show(edit game: App, has_color: Bool) {
   tally_line(game.shift)
   ui.canvas((edit frame) => draw_dock(edit frame, game, has_color))
   pole_line(game)
-  ui.label(
-    "arrows run · space push · tab middle/tail · 1-9 strength · q quit",
-    style: muted,
-    align: :center,
-  )
+  news_line(game.recent)
 
   play(edit game)
   if ui.is_pressed(:char('q')) { ui.quit() }
@@ -53,6 +53,7 @@ fn play(edit game: App) {
 fn draw_dock(edit frame: Frame, game: App, has_color: Bool) {
   var canvas = Picture.new(frame.columns, frame.rows, :water)
   scene.paint(edit canvas, game.shift, game.porter)
+  for event in game.recent { scene.paint_ripple(edit canvas, event) }
   drawn = canvas.to_frame(has_color)
   frame.put_frame((frame.columns - drawn.columns) / 2, (frame.rows - drawn.rows) / 2, drawn)
 }
@@ -94,7 +95,22 @@ fn pole_line(game: App) {
 fn target_text(morning: Shift, player: Porter) -> Text {
   push = player.line_up(morning.lots) else return "No fish at the end of your pole."
   fish = morning.lots[push.lot]
-  "{fish.body.kilos} kg for bay {fish.bay.number}{if fish.is_bruised { ", bruised" } else { "" }}"
+  remark = match Bay.all.first_where(bay => bay.area.has(fish.body.middle)) {
+    _ if not fish.body.is_at_rest() => ", moving"
+    some(bay) if bay == fish.bay => ", not all the way in"
+    some(_) => ", in the wrong bay"
+    none => ""
+  }
+
+  "{fish.body.kilos} kg for bay {fish.bay.number}{remark}"
+}
+
+fn news_line(recent: [Event]) {
+  if recent.last() is some(event) {
+    ui.label(event.headline(), style: strong, align: :center)
+  } else {
+    ui.label(key_help, style: muted, align: :center)
+  }
 }
 
 fn clock(seconds: Int) -> Text { "{seconds / 60}:{(seconds % 60).zero_pad(2)}" }

@@ -59,3 +59,12 @@ test "after Tab, Space spins the fish" {
   sitting.press("w\t ")
   expect sitting.screen().contains("at the tail") and sitting.game.shift.lots[1].body.spin < 0.0
 }
+
+test "a splash is announced and tallied, and then the keys are shown again" {
+  var sitting = at_work()
+  sitting.press("wawdwawd9 ")  // This goes between the carts of bays 4 and 5.
+  sitting.wait(40)
+  expect sitting.screen().contains("Splash! Buyer 4's") and sitting.screen().contains("Harbor 1")
+  sitting.wait(50)
+  expect sitting.screen().contains("arrows run") and sitting.screen().contains("To go 39")
+}
