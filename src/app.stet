@@ -9,15 +9,35 @@ pub const beat_time = 1s / beats_per_second
 
 const news_beats = 2 * beats_per_second
 
+// The clock runs only while the player is working.
+pub type Phase = briefing | working | paused | finished
+
 pub type App {
+  pub readonly phase: Phase = :briefing,
   pub readonly shift: Shift,
   pub porter: Porter,
   pub readonly recent: List<Event> = [],  // oldest first
+  seed: u64,
 }
 
-pub fn App.new(seed: u64) -> App { App { shift: Shift.new(seed), porter: Porter.new() } }
+pub fn App.new(seed: u64) -> App { App { shift: Shift.new(seed), porter: Porter.new(), seed } }
+
+// Starts or resumes work. After a shift has finished, this starts the next morning's.
+pub fn App.start_work(edit self) {
+  if @phase is :finished { self = App.new(@seed +% 1) }
+  @phase = :working
+}
+
+pub fn App.pause(edit self) {
+  if @phase is :working { @phase = :paused }
+}
+
+pub fn App.send_trucks_off(edit self) { @phase = :finished }
 
 pub fn App.beat(edit self) {
+  claim if old @phase is not :working { identical(self, old self) }
+
+  if @phase is not :working { return }
   @porter.beat()
   for edit event in @recent { event.age += 1 }
   @recent.retain(event => event.age < news_beats)
@@ -25,8 +45,11 @@ pub fn App.beat(edit self) {
   before = @shift.lots
   for _ in 0..shift.steps_per_second / beats_per_second { @shift.step() }
   @recent.append(news.between(before, @shift.lots))
+  if @shift.is_over() { @phase = :finished }
 }
 
 pub fn App.push(edit self) {
-  if @porter.line_up(@shift.lots) is some(push) { @shift.push(push) }
+  claim if old @phase is not :working { identical(self, old self) }
+
+  if @phase is :working and @porter.line_up(@shift.lots) is some(push) { @shift.push(push) }
 }

@@ -2,6 +2,7 @@
 import extra/term_ui as ui
 import extra/tui { Frame, Key, Run, Style }
 import ./app { App }
+import ./dialogs
 import ./dock { Bay }
 import ./news { Event }
 import ./picture { Picture }
@@ -9,10 +10,13 @@ import ./porter { Direction, Porter, max_strength }
 import ./scene
 import ./shift { Shift }
 
+const min_columns = 80
+const min_rows = 24
+
 // The clock turns red with this many seconds left.
 const hurry_seconds = 60
 
-const key_help = "arrows run · space push · tab middle/tail · 1-9 strength · q quit"
+const key_help = "arrows run · space push · tab middle/tail · 1-9 strength · p pause or quit"
 
 const muted = Style { dim: true }
 const strong = Style { bold: true }
@@ -26,19 +30,43 @@ table keys_for(direction: Direction) -> [Key; 3] {
 
 // This runs again after every key or timer, so the state changes only inside a handler.
 pub fn show(edit game: App, has_color: Bool) {
+  ui.with_size((columns, rows) => {
+    if columns < min_columns or rows < min_rows {
+      ask_for_room()
+    } else {
+      show_game(edit game, has_color)
+    }
+  })
+}
+
+// There's no beat here, so the game waits.
+fn ask_for_room() {
+  ui.text("Enlarge the window to {min_columns} columns and {min_rows} rows, or press q to quit.")
+  if dialogs.is_any_pressed("qQ") { ui.quit() }
+}
+
+fn show_game(edit game: App, has_color: Bool) {
   tally_line(game.shift)
   ui.canvas((edit frame) => draw_dock(edit frame, game, has_color))
   pole_line(game)
   news_line(game.recent)
 
-  play(edit game)
-  if ui.is_pressed(:char('q')) { ui.quit() }
+  match game.phase {
+    :briefing => dialogs.briefing(edit game)
+    :working => play(edit game)
+    :paused => dialogs.pause(edit game)
+    :finished => dialogs.final_tally(edit game)
+  }
 }
 
 fn play(edit game: App) {
   if ui.every("beat", app.beat_time) { game.beat() }
   if ui.is_pressed(:char(' ')) { game.push() }
   if ui.is_pressed(:tab) { game.porter.switch_aim() }
+
+  // Q is next to W, A and 1, so it only pauses, and a second press quits.
+  if dialogs.is_any_pressed("pPqQ?") or ui.is_pressed(:escape) { game.pause() }
+
   for direction in Direction.all {
     for key in keys_for(direction) {
       if ui.is_pressed(key) { game.porter.steer(direction) }

@@ -1,8 +1,8 @@
 // A game on a screen with no terminal.
 type Sitting { game: App, session: ui.Session }
 
-fn Sitting.new(size: (Int, Int) = (80, 24)) -> Sitting {
-  var sitting = Sitting { game: App.new(1), session: ui.Session.new(size) }
+fn Sitting.new() -> Sitting {
+  var sitting = Sitting { game: App.new(1), session: ui.Session.new((80, 24)) }
   _ = sitting.screen()
   sitting
 }
@@ -28,6 +28,7 @@ fn Sitting.wait(edit self, beats: Int) {
 // The first three fish are out, and the pole is on one of 83 kg for bay 4.
 fn at_work() -> Sitting {
   var sitting = Sitting.new()
+  sitting.press("\r")
   sitting.wait(1)
   sitting
 }
@@ -67,4 +68,70 @@ test "a splash is announced and tallied, and then the keys are shown again" {
   expect sitting.screen().contains("Splash! Buyer 4's") and sitting.screen().contains("Harbor 1")
   sitting.wait(50)
   expect sitting.screen().contains("arrows run") and sitting.screen().contains("To go 39")
+}
+
+test "the clock waits for the player to read the briefing" {
+  var sitting = Sitting.new()
+  sitting.wait(30)
+  expect sitting.screen().contains("Tuna on the Dock") and sitting.screen().contains("12:00")
+  expect sitting.screen().contains("enter start")
+}
+
+test "a pause holds the clock and a moving fish" {
+  var sitting = at_work()
+  sitting.press(each(" p", " q", " ?"))
+  held = copy sitting.game.shift
+  sitting.press(" ")
+  sitting.wait(10)
+  expect sitting.game.shift == held and not sitting.session.has_quit()
+
+  sitting.press(each("\r", "p"))
+  sitting.wait(1)
+  expect sitting.game.shift.lots[1].body.middle.x > held.lots[1].body.middle.x
+}
+
+test "a second q quits" {
+  var sitting = at_work()
+  sitting.press(each("qq", "QQ"))
+  expect sitting.session.has_quit()
+}
+
+test "the trucks can be sent off early, and the next morning starts afresh" {
+  var sitting = at_work()
+  sitting.press("wawdwawd9 ")
+  sitting.wait(40)
+  sitting.press("pt")
+  for line in [
+    "Correct deliveries    0",
+    "Bruised fish          0",
+    "Shot into the harbor  1",
+    "Left behind          39",
+  ] {
+    expect sitting.screen().contains(line)
+  }
+
+  sitting.press("\r")
+  expect sitting.game.phase is :working and sitting.game.shift == Shift.new(2)
+}
+
+test "the trucks leave after twelve minutes" {
+  var sitting = at_work()
+  for _ in 2..12 * 60 * 25 { sitting.game.beat() }
+  expect sitting.game.phase is :working and sitting.screen().contains("0:01")
+  sitting.wait(1)
+  expect sitting.screen().contains("The trucks have left") and sitting.screen().contains("0:00")
+}
+
+test "the game waits while the window is too small" {
+  var sitting = at_work()
+  held = copy sitting.game.shift
+  sitting.session.resize(each((79, 24), (80, 23)))
+  expect sitting.screen().contains("Enlarge")
+  sitting.wait(10)
+  expect sitting.game.shift == held
+
+  sitting.session.resize(each((80, 24), (81, 99), (237, 61)))
+  expect sitting.screen().contains("No.4")
+  sitting.wait(1)
+  expect sitting.game.shift.steps_left < held.steps_left
 }

@@ -29,10 +29,13 @@ fn main() {
   :started(child) = exec.start(program, options) else panic("it didn't start")
   terminal = Exec.stream(child, :input) else panic("it has no terminal")
   var screen = tui.Pane.new(80, 24, 0)
-  wait_for(terminal, edit screen, "Strength 5")
-  terminal.add("9".bytes)
+  wait_for(terminal, edit screen, "Tuna on the Dock")
+  terminal.add("\r9".bytes)
   wait_for(terminal, edit screen, "Strength 9")
-  terminal.add("q".bytes)
+  wait_for(terminal, edit screen, "kg for bay")
+  terminal.add(" ".bytes)
+  wait_for(terminal, edit screen, "11:5")
+  terminal.add("qq".bytes)
 
   // Read to the end, since it can't end while the terminal's buffer is full.
   while tasks.limit_waits(10s, () => terminal.next()) is not none {}

@@ -1,0 +1,91 @@
+// The boxes that cover the dock before work, during a pause and at the end.
+import extra/term_ui as ui
+import extra/tui { Style }
+import ./app { App }
+import ./auction { catch_size }
+import ./shift { Tally }
+
+const goal = "The auction is over, and forty frozen tuna have to reach their buyers before the "
+  + "trucks leave. A fish counts when all of it comes to rest in the bay with its number."
+
+const advice = "The gray shape shows where a push would end on dry concrete. But each fish glazes "
+  + "the floor, and ice carries the next one farther. Hard knocks bruise, and the harbor keeps "
+  + "what it gets."
+
+const controls = [
+  ("arrows, wasd", "tap to step, hold to run"),
+  ("space", "push the nearest fish, straight away from you"),
+  ("tab", "aim at its middle to slide, or its tail to spin"),
+  ("1 to 9", "choose how hard to push"),
+]
+
+pub fn is_any_pressed(keys: Str) -> Bool { keys.chars.any(key => ui.is_pressed(:char(key))) }
+
+pub fn briefing(edit game: App) {
+  ui.dialog("briefing", "Tuna on the Dock", width: :fixed(68), gap: 1, () => {
+    ui.text(goal)
+    ui.text(advice)
+    list_controls()
+    choices("enter start · q quit", edit game)
+  })
+}
+
+pub fn pause(edit game: App) {
+  ui.dialog("pause", "Paused", width: :fixed(68), gap: 1, () => {
+    list_controls()
+    choices("enter back to work · t send the trucks off now · q quit", edit game)
+    if is_any_pressed("pP") or ui.is_pressed(:escape) { game.start_work() }
+    if is_any_pressed("tT") { game.send_trucks_off() }
+  })
+}
+
+pub fn final_tally(edit game: App) {
+  tally = game.shift.tally()
+  ui.dialog("tally", "The trucks have left", gap: 1, () => {
+    ui.column(() => {
+      tally_row("Correct deliveries", tally.delivered)
+      tally_row("Bruised fish", tally.bruised)
+      tally_row("Shot into the harbor", tally.sunk)
+      tally_row("Left behind", tally.to_go)
+    })
+
+    ui.text(verdict(tally))
+    choices("enter another morning · q quit", edit game)
+  })
+}
+
+fn tally_row(title: Str, count: Size) { ui.label(title.pad_end(20) + "{count}".pad_start(3)) }
+
+fn verdict(tally: Tally) -> Str {
+  if tally.delivered == catch_size {
+    return if tally.bruised == 0 {
+      "Flawless. The auctioneer bows to you."
+    } else {
+      "Every cart is full, if a little tender."
+    }
+  }
+
+  if tally.sunk > tally.delivered { return "The seals hope you're on again tomorrow." }
+  if tally.delivered >= catch_size * 3 / 4 { return "A good morning's work." }
+  "There'll be gaps on the menu tonight."
+}
+
+fn list_controls() {
+  ui.column(() => {
+    for (keys, effect) in controls { ui.label(keys.pad_end(14) + effect) }
+  })
+}
+
+// In every dialog, Enter goes to work and q quits.
+fn choices(help: Str, edit game: App) {
+  ui.label(help, style: Style { bold: true }, align: :center)
+  if ui.is_pressed(:enter) { game.start_work() }
+  if is_any_pressed("qQ") { ui.quit() }
+}
+
+test "only forty unbruised deliveries are flawless" {
+  perfect = Tally { delivered: 40, bruised: 0, sunk: 0, to_go: 0 }
+  expect verdict(perfect).starts_with("Flawless")
+  expect not verdict(Tally { ..perfect, bruised: 1 }).starts_with("Flawless")
+  expect not verdict(Tally { ..perfect, delivered: 39, sunk: 1 }).starts_with("Flawless")
+}
