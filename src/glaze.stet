@@ -3,10 +3,10 @@ import vectors { vec2 }
 import ./dock { Vector }
 
 // The speed that a fish loses in a second, by the coats beneath it.
-const friction_by_coats = [14.0, 10.0, 7.2, 5.2, 3.7, 2.6]
+const friction_by_coats = [14.0, 10.8, 8.6, 7.0, 5.7, 4.7, 3.8, 3.1, 2.6]
 
 pub const dry_friction = friction_by_coats[0]
-pub const max_coats = 5
+pub const max_coats = 8
 
 // A fish rests on its belly, which is a round patch under its middle.
 const belly_radius = 2.4

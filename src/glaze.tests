@@ -25,12 +25,12 @@ test "a fish isn't sped up by the trail that it's laying" {
   expect drag_east(edit glaze) == dry_friction
 }
 
-test "a lane gets quicker with each fish, until it has five coats" {
+test "a lane gets quicker with each fish, until it has eight coats" {
   var glaze = Glaze.new(), before = dry_friction
-  for fish in 1..=8 {
+  for fish in 1..=11 {
     _ = drag_east(edit glaze)
     after = glaze.friction_under(vec2(25.0, 20.0))
-    expect if fish <= 5 { after < before } else { after == before }
+    expect if fish <= 8 { after < before } else { after == before }
     before = after
   }
 }

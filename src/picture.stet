@@ -8,11 +8,14 @@ import ./dock { Rect, Vector }
 pub table Ink | color: u8 | glyph: Str {
   concrete    | 237       | " "
   street      | 233       | " "
-  glaze_1     | 60        | "."
-  glaze_2     | 67        | ":"
-  glaze_3     | 74        | ";"
-  glaze_4     | 117       | "="
-  glaze_5     | 195       | "%"
+  glaze_1     | 23        | "."
+  glaze_2     | 30        | ","
+  glaze_3     | 37        | ":"
+  glaze_4     | 44        | ";"
+  glaze_5     | 87        | "!"
+  glaze_6     | 123       | "="
+  glaze_7     | 159       | "&"
+  glaze_8     | 195       | "%"
   water       | 18        | "~"
   wave        | 26        | "-"
   door        | 16        | " "

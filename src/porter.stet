@@ -23,6 +23,9 @@ pub type Strength = Int where 1 <= it <= max_strength
 
 const pole_length = 10.0
 
+// By strength. The weakest has to nudge the lightest fish into a bay on the thickest glaze.
+const pole_speeds = [4.0, 8.0, 12.0, 17.0, 22.0, 28.0, 34.0, 40.0, 47.0]
+
 // The porter can stand on the rim around the floor, and so can get behind any fish.
 const footing =
   Rect(dock.floor.left - 1.0, dock.floor.top - 1.0, dock.floor.right + 1.0, dock.floor.bottom + 1.0)
@@ -74,7 +77,7 @@ pub fn Porter.line_up(self, lots: [Tuna]) -> Push? {
   point = lots[lot].body.spine(@aim.along)
   pole = point - @position
   if pole.length() > pole_length { return none }
-  Push { lot, point, direction: try pole.normalize(), speed: 2.0 + 5.0 * F64(@strength) }
+  Push { lot, point, direction: try pole.normalize(), speed: pole_speeds[@strength - 1] }
 }
 
 fn Porter.nearest(self, lots: [Tuna]) -> Size? {

@@ -1,4 +1,5 @@
 import ./body { Body }
+import ./glaze
 import ./tuna { Status }
 
 fn lying(x: F64, y: F64, status: Status = :on_dock) -> Tuna {
@@ -42,7 +43,7 @@ test "the porter stops on the rim, a pace beyond any fish" {
 test "the pole goes to the nearest fish that's on the dock, and pushes it away" {
   lots = [lying(9.0, 22.0, each(:waiting, :delivered, :sunk)), lying(16.0, 22.0), lying(8.0, 17.0)]
   expect Porter.new().line_up(lots)
-    == Push { lot: 2, point: vec2(8.0, 17.0), direction: vec2(0.0, -1.0), speed: 27.0 }
+    == Push { lot: 2, point: vec2(8.0, 17.0), direction: vec2(0.0, -1.0), speed: 22.0 }
 }
 
 test "the aim switches to the tail and back" {
@@ -67,4 +68,16 @@ test "a fish on the very corner of the dock can be pushed back in" {
   expect player.line_up([lying(74.0, 38.0)]) is some(push)
     and push.direction.x < 0.0
     and push.direction.y < 0.0
+}
+
+test "the weakest push is a small nudge, even for the lightest fish on the thickest glaze" {
+  var player = Porter.new(), ice = glaze.Glaze.new()
+  var fish = lying(16.0, 22.0)
+  fish.body.kilos = body.min_kilos
+  player.strength = 1
+  for _ in 0..glaze.max_coats { ice.add_trail(fish.body.middle, vec2(0.0, 0.0)) }
+
+  push = player.line_up([fish]) else panic("the fish is in reach")
+  fish.body.push(push.point, push.direction, push.speed)
+  expect fish.body.coasted(ice.friction_under(fish.body.middle)).middle.x < 18.0
 }

@@ -29,6 +29,9 @@ table floor_ink(coats: Coats) -> Ink {
   3 => :glaze_3
   4 => :glaze_4
   5 => :glaze_5
+  6 => :glaze_6
+  7 => :glaze_7
+  8 => :glaze_8
 }
 
 pub fn paint(edit canvas: Picture, morning: Shift, player: Porter) {

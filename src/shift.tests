@@ -65,7 +65,7 @@ test "a fish goes farther on the trail of an earlier one" {
   var glazed = shift_with([lying(:one, 32.0, 25.0), lying(:one, 43.0, 25.0)])
   shove(edit glazed, 1, east, 60.0)
   shove(edit glazed, 0, east, 40.0)
-  expect glazed.lots[0].body.middle.x > dry.lots[0].body.middle.x + 4.0
+  expect glazed.lots[0].body.middle.x > dry.lots[0].body.middle.x + 3.5
 }
 
 test "a cart stops a slow fish unharmed, and bruises a fast one, which still counts" {
