@@ -7,7 +7,7 @@ import ./dock { Rect, Vector }
 // cell has room for only one glyph, and the later row wins.
 pub table Ink | color: u8 | glyph: Str {
   concrete    | 237       | " "
-  street      | 233       | " "
+  street      | 235       | " "
   glaze_1     | 23        | "."
   glaze_2     | 30        | ","
   glaze_3     | 37        | ":"
@@ -27,13 +27,16 @@ pub table Ink | color: u8 | glyph: Str {
   bay_3       | 77        | "3"
   bay_4       | 213       | "4"
   bay_5       | 227       | "5"
-  sight       | 187       | "·"
+  sight       | 246       | "·"
   ghost       | 243       | "░"
   splash      | 159       | "*"
   back        | 25        | "█"
   belly       | 250       | "█"
   bruise      | 127       | "▒"
+  eye         | 16        | "o"
   pole        | 180       | "x"
+  cap         | 231       | "_"
+  face        | 216       | "o"
   porter      | 196       | "@"
 }
 

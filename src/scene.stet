@@ -14,6 +14,9 @@ const whole_scene = Rect(0.0, 0.0, F64(dock.width), F64(dock.height))
 
 const ripple_beats = 14
 
+// In a smaller picture, an eye would take up the whole head.
+const min_scale_for_eyes = 1.3
+
 table bay_ink(bay: Bay) -> Ink {
   :one   => :bay_1
   :two   => :bay_2
@@ -134,6 +137,7 @@ fn paint_guide(edit canvas: Picture, fish: Body, push: Push) {
 
 fn paint_fish(edit canvas: Picture, fish: Tuna) {
   paint_shape(edit canvas, fish.body, place => skin_ink(fish, place))
+  if canvas.scale >= min_scale_for_eyes { canvas.dot(fish.body.spine(0.33), :eye) }
   canvas.label(fish.body.middle, "{fish.bay.number}", bay_ink(fish.bay))
 }
 
@@ -147,4 +151,6 @@ fn skin_ink(fish: Tuna, place: Vector) -> Ink {
 fn paint_porter(edit canvas: Picture, position: Vector, pole_tip: Vector?) {
   canvas.line(position, pole_tip else (position + vec2(3.0, -3.0)), :pole)
   canvas.fill(square_around(position, 1.0), :porter)
+  canvas.fill(Rect(position.x - 1.0, position.y - 2.0, position.x + 1.0, position.y - 1.0), :face)
+  canvas.fill(Rect(position.x - 1.0, position.y - 3.0, position.x + 1.0, position.y - 2.0), :cap)
 }
