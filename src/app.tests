@@ -122,6 +122,13 @@ test "a careful player can deliver all forty with minutes to spare" {
   expect game.shift.tally().delivered == 40 and game.shift.seconds_left() > 240
 }
 
+test "the same moves on the same catch always do the same thing" {
+  var first = started(9), second = started(9)
+  play_carefully(edit first)
+  play_carefully(edit second)
+  expect first.shift == second.shift
+}
+
 type Offset = Int where -6 <= it <= 6
 
 // A push at some fish from near it, and then a wait that may be too short for anything to stop.
@@ -146,6 +153,7 @@ fn check_wild_play(seed: u64, whims: [Whim]) {
       for fish in game.shift.lots.filter(lot => lot.status is :on_dock) {
         expect dock.floor.has(fish.body.middle) and fish.body.velocity.length() < 60.0
         expect fish.body.outline().all(corner => corner.x >= 5.0 and corner.y >= 6.0)
+        expect not fish.body.outline().any(corner => Bay.all.any(bay => bay.cart.has(corner)))
       }
     }
   }
@@ -154,7 +162,10 @@ fn check_wild_play(seed: u64, whims: [Whim]) {
   expect game.shift.lots.all(fish => fish.status is not :on_dock or fish.body.is_at_rest())
 }
 
-test "in wild play, fish stay inside the curbs and come to rest" (seed: u64, whims: [Whim; 20]) {
+test "in wild play, fish stay out of the curbs and carts, and come to rest" (
+  seed: u64,
+  whims: [Whim; 20],
+) {
   check_wild_play(seed, whims)
 }
 

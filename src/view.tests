@@ -135,3 +135,11 @@ test "the game waits while the window is too small" {
   sitting.wait(1)
   expect sitting.game.shift.steps_left < held.steps_left
 }
+
+test "q quits in a window of any size" {
+  var sitting = at_work()
+  sitting.session.resize((each(0, 1, 80), each(0, 1, 3, 4)))
+  sitting.wait(1)
+  sitting.press("q")
+  expect sitting.session.has_quit()
+}
