@@ -20,3 +20,15 @@
 7. Once the trucks have left, the tally doesn't change.
 
 ## Other rules
+- Each of the five buyers has eight fish. Their order and weights, from 80 to 240 kg, are new each
+  morning. Nothing else is left to chance.
+- Fish come out on three marks at the west end. A mark gets its next fish once the last is well clear.
+- A delivered fish leaves the floor at once. One in the wrong bay stays there, with no penalty.
+- A fish falls into the harbor when its middle passes the edge, and it can't be got back.
+- A fish is tallied as bruised once, however often it's knocked. The pole never bruises.
+- Each pass adds a coat of glaze, up to eight, where a push goes about five times as far. Glaze never
+  melts, and doesn't speed up the slide that lays it.
+- A moving fish can be pushed, to steer or stop it.
+- The porter steps over fish, and can't fall in.
+- The trucks leave early once no fish is left. A fish that's still moving when they leave doesn't count.
+- The game waits while the window is too small. Nothing is saved between runs.
