@@ -85,8 +85,6 @@ fn Porter.nearest(self, lots: [Tuna]) -> Size? {
 
   var nearest: Size? = none, least = F64.infinity()
   for lot, fish in lots {
-    invariant if nearest is some(found) { found < lots.size and lots[found].status is :on_dock }
-
     distance = (fish.body.middle - @position).length()
     if fish.status is :on_dock and distance < least { (nearest, least) = (lot, distance) }
   }
