@@ -1,119 +1,7 @@
 // Whole mornings, played with only the moves that a player has.
 import random
-import vectors { vec2 }
-import ./body { Body }
-import ./dock { Bay, Vector }
-import ./porter { Aim, Direction, Strength }
-
-fn wait(edit game: App, beats: Int) {
-  for _ in 0..beats { game.beat() }
-}
-
-fn wait_for_calm(edit game: App) {
-  while game.phase is :working
-      and game.shift.lots.any(fish => fish.status is :on_dock and not fish.body.is_at_rest()) {
-    game.beat()
-  }
-}
-
-// Holds each key until the spot is near, and then taps.
-fn go_to(edit game: App, spot: Vector) {
-  for direction in Direction.all {
-    while game.phase is :working {
-      paces = (spot - game.porter.position).dot(direction.pace)
-      if paces <= 0.0 { break }
-      game.porter.steer(direction)
-      wait(edit game, if paces > 4.0 { 1 } else { 4 })
-    }
-  }
-}
-
-fn is_nearest(game: App, lot: Size, spot: Vector) -> Bool {
-  distance = (game.shift.lots[lot].body.middle - spot).length()
-  game.shift.lots.count(
-    fish => fish.status is :on_dock and (fish.body.middle - spot).length() <= distance
-  ) == 1
-}
-
-// The place to stand from which a push goes most nearly along `direction`.
-fn best_spot(game: App, lot: Size, aim: Aim, direction: Vector) -> Vector {
-  point = game.shift.lots[lot].body.spine(aim.along)
-  var spots = List<Vector>()
-  for x in 4..=75 {
-    for y in 5..=39 {
-      spot = vec2(F64(x), F64(y))
-      if 0.5 < (point - spot).length() < 9.0 and is_nearest(game, lot, spot) { spots.push(spot) }
-    }
-  }
-
-  spots.max_by(spot => (point - spot).normalize_or_zero().dot(direction))
-    else panic("the pole can't reach a fish")
-}
-
-// Judges where a push would end by looking at the glaze, without allowing for collisions.
-fn judge_push(game: App, strength: Strength) -> Body {
-  var player = copy game.porter
-  player.strength = strength
-  push = player.line_up(game.shift.lots) else panic("the porter isn't at a fish")
-  var fish = copy game.shift.lots[push.lot].body
-  fish.push(push.point, push.direction, push.speed)
-  while not fish.is_at_rest() {
-    fish.slide(game.shift.glaze.friction_under(fish.middle), 0.03)
-  }
-
-  fish
-}
-
-// From 0 for a fish that lies along its bay to 1 for one that lies across it.
-fn skew(fish: Body, bay: Bay) -> F64 {
-  if bay is :one | :two { fish.heading.cos().abs() } else { fish.heading.sin().abs() }
-}
-
-// Spins the fish if it's askew, and otherwise shoves it toward the middle of its bay.
-fn work_on(edit game: App, lot: Size) {
-  fish = copy game.shift.lots[lot]
-  to_bay = fish.bay.area.center() - fish.body.middle
-  across = (fish.body.spine(0.5) - fish.body.middle).perpendicular()
-  (aim, direction) = if skew(fish.body, fish.bay) > 0.4 {
-    (Aim.tail, if across.dot(to_bay) > 0.0 { across } else { -across })
-  } else {
-    (Aim.middle, to_bay)
-  }
-
-  if game.porter.aim != aim { game.porter.switch_aim() }
-  go_to(edit game, best_spot(game, lot, aim, direction))
-  if game.phase is not :working { return }
-
-  strengths: [Strength; 9] = [1, 2, 3, 4, 5, 6, 7, 8, 9]
-  game.porter.strength = strengths.min_by(strength => {
-    end = judge_push(game, strength)
-    if aim is :tail {
-      skew(end, fish.bay) + 0.1 * F64(strength)
-    } else {
-      (fish.bay.area.center() - end.middle).length()
-    }
-  }) else panic("there are nine strengths")
-
-  game.push()
-  wait_for_calm(edit game)
-}
-
-fn started(seed: u64) -> App {
-  var game = App.new(seed)
-  game.start_work()
-  game.beat()
-  game
-}
-
-fn play_carefully(edit game: App) {
-  while game.phase is :working {
-    if game.shift.lots.find_where(fish => fish.status is :on_dock) is some(lot) {
-      work_on(edit game, lot)
-    }
-
-    game.beat()
-  }
-}
+import ./dock { Bay }
+import ./players { Whim, act_on, play_carefully, started, wait }
 
 test "a careful player can deliver all forty with minutes to spare" {
   set_time_limit(120s)
@@ -127,21 +15,6 @@ test "the same moves on the same catch always do the same thing" {
   play_carefully(edit first)
   play_carefully(edit second)
   expect first.shift == second.shift
-}
-
-type Offset = Int where -6 <= it <= 6
-
-// A push at some fish from near it, and then a wait that may be too short for anything to stop.
-data Whim { fish: u8, east: Offset, south: Offset, aim: Aim, strength: Strength, beats: u8 }
-
-fn act_on(edit game: App, whim: Whim) {
-  on_dock = game.shift.lots.filter(fish => fish.status is :on_dock)
-  if on_dock.is_empty() { return }
-  near = on_dock[whim.fish % on_dock.size].body.middle + vec2(F64(whim.east), F64(whim.south))
-  go_to(edit game, near.map(paces => paces.round()).max(vec2(4.0, 5.0)).min(vec2(75.0, 39.0)))
-  if game.porter.aim != whim.aim { game.porter.switch_aim() }
-  game.porter.strength = whim.strength
-  game.push()
 }
 
 fn check_wild_play(seed: u64, whims: [Whim]) {
