@@ -70,7 +70,7 @@ fn skew(fish: Body, bay: Bay) -> F64 {
 }
 
 // Spins the fish if it's askew, and otherwise shoves it toward the middle of its bay.
-pub fn work_on(edit game: App, lot: Size) {
+fn work_on(edit game: App, lot: Size) {
   fish = copy game.shift.lots[lot]
   to_bay = fish.bay.area.center() - fish.body.middle
   across = (fish.body.spine(0.5) - fish.body.middle).perpendicular()
@@ -105,14 +105,16 @@ pub fn started(seed: u64) -> App {
   game
 }
 
-pub fn play_carefully(edit game: App) {
-  while game.phase is :working {
-    if game.shift.lots.find_where(fish => fish.status is :on_dock) is some(lot) {
-      work_on(edit game, lot)
-    }
-
-    game.beat()
+fn work_on_first(edit game: App) {
+  if game.shift.lots.find_where(fish => fish.status is :on_dock) is some(lot) {
+    work_on(edit game, lot)
   }
+
+  game.beat()
+}
+
+pub fn play_carefully(edit game: App) {
+  while game.phase is :working { work_on_first(edit game) }
 }
 
 pub type Offset = Int where -6 <= it <= 6
@@ -128,4 +130,21 @@ pub fn act_on(edit game: App, whim: Whim) {
   if game.porter.aim != whim.aim { game.porter.switch_aim() }
   game.porter.strength = whim.strength
   game.push()
+}
+
+// A few careful deliveries, and then reckless shoves until no two headings of the tally have the
+// same count, so that one that's shown in the place of another is noticed.
+pub fn mixed_morning() -> App {
+  var game = started(1)
+  while game.shift.tally().delivered < 7 { work_on_first(edit game) }
+  for fish in 0..100 {
+    whim = Whim { fish: u8(fish), east: -4, south: -1, aim: :middle, strength: 9, beats: 0 }
+    act_on(edit game, whim)
+    wait_for_calm(edit game)
+    tally = game.shift.tally()
+    counts = Set.of([tally.delivered, tally.bruised, tally.sunk, tally.to_go])
+    if counts.size == 4 and counts.all(count => count > 1) { return game }
+  }
+
+  panic("the counts never came apart")
 }

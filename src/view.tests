@@ -1,3 +1,5 @@
+import ./players
+
 // A game on a screen with no terminal.
 type Sitting { game: App, session: ui.Session }
 
@@ -39,6 +41,28 @@ test "the screen has the clock, the tally and the fish in reach" {
   lines = sitting.screen().lines().map(line => "{line.trim()}")
   expect lines[0] == "Trucks leave in 11:59   Delivered 0   Bruised 0   Harbor 0   To go 40"
   expect lines[22] == "Strength 5 ■■■■■···· at the middle   83 kg for bay 4"
+}
+
+test "each heading shows its own count, on the top line and in the final tally" {
+  var sitting = at_work()
+  sitting.game = players.mixed_morning()
+  lots = copy sitting.game.shift.lots
+  delivered = lots.count(fish => fish.status is :delivered)
+  bruised = lots.count(fish => fish.is_bruised)
+  sunk = lots.count(fish => fish.status is :sunk)
+  left = 40 - delivered - sunk
+  expect lots.any(fish => fish.is_bruised and fish.status is :sunk)
+  expect sitting.screen()
+    .lines()[0]
+    .trim()
+    .ends_with(" Delivered {delivered}   Bruised {bruised}   Harbor {sunk}   To go {left}")
+
+  sitting.press("pt")
+  words = sitting.screen().words().list().join(" ")
+  expect words.contains(" Correct deliveries {delivered} ")
+  expect words.contains(" Bruised fish {bruised} ")
+  expect words.contains(" Shot into the harbor {sunk} ")
+  expect words.contains(" Left behind {left} ")
 }
 
 test "the arrows and WASD both move the porter" {
@@ -112,6 +136,15 @@ test "the trucks can be sent off early, and the next morning starts afresh" {
 
   sitting.press("\r")
   expect sitting.game.phase is :working and sitting.game.shift == Shift.new(2)
+}
+
+test "once the trucks are sent off, a fish that was bound for the harbor changes nothing" {
+  var sitting = at_work()
+  sitting.press("wawdwawd9 pt")
+  (held, shown) = (copy sitting.game.shift, sitting.screen())
+  sitting.press(each("", " ", "p", "t"))
+  sitting.wait(60)
+  expect sitting.game.shift == held and sitting.screen() == shown
 }
 
 test "the trucks leave after twelve minutes" {
