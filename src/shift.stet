@@ -52,6 +52,10 @@ pub fn Shift.new(seed: u64) -> Shift {
 
 pub fn Shift.tally(self) -> Tally {
   claim result.delivered == @lots.count(fish => fish.status is :delivered)
+  claim result.sunk == @lots.count(fish => fish.status is :sunk)
+
+  // A bruise counts wherever the fish ends up.
+  claim result.bruised == @lots.count(fish => fish.is_bruised)
 
   // No fish is counted twice, and none goes missing.
   claim result.delivered + result.sunk + result.to_go == 40
@@ -62,6 +66,15 @@ pub fn Shift.tally(self) -> Tally {
     sunk: @lots.count(fish => fish.status is :sunk),
     to_go: @lots.count(fish => fish.status is :waiting | :on_dock),
   }
+}
+
+// Every change to a shift is a fair one, so nothing is ever taken off the tally.
+pub proof fn tally_never_drops(before: Shift, after: Shift) {
+  require is_fair_change(before.lots, after.lots)
+
+  claim after.tally().delivered >= before.tally().delivered
+  claim after.tally().bruised >= before.tally().bruised
+  claim after.tally().sunk >= before.tally().sunk
 }
 
 pub fn Shift.seconds_left(self) -> Int { @steps_left.ceil_div(steps_per_second) }

@@ -81,6 +81,12 @@ test "a hard crash bruises both fish" {
   expect morning.lots[0].is_bruised and morning.lots[1].is_bruised and morning.tally().bruised == 2
 }
 
+test "a bruised fish that falls into the harbor is listed under both headings" {
+  var morning = shift_with([Tuna { ..lying(:one, 65.0, 22.0), is_bruised: true }])
+  shove(edit morning, 0, east, 40.0)
+  expect morning.tally() == Tally { delivered: 0, bruised: 1, sunk: 1, to_go: 39 }
+}
+
 test "one fish can knock another into its bay" {
   var morning = shift_with([lying(:one, 49.0, 10.0), lying(:three, 60.0, 10.0)])
   shove(edit morning, 0, east, 19.0)
