@@ -1,3 +1,6 @@
+import extra/tui
+import ./players
+
 fn opening() -> Shift {
   var morning = Shift.new(1)
   for _ in 0..3 { morning.step() }
@@ -53,4 +56,156 @@ test "on dry concrete, the fish stops on its ghost" {
   x = morning.lots[1].body.middle.x.to_int_clamped()
   expect [x - 2, x, x + 2].all(column => glyph_at(before, column, 22) == '░')
   expect [x - 6, x + 6].all(column => glyph_at(before, column, 22) != '░')
+}
+
+// A pixel as the terminal gets it, and the place on the dock that's at its center.
+data Pixel { center: Vector, color: tui.Color }
+
+fn Pixel.shows(self, ink: Ink) -> Bool { @color == :numbered(ink.color) }
+
+// The smallest picture, one at twice its size, and two whose pixels don't line up with the paces.
+fn each_canvas() -> Picture {
+  (columns, rows) = each((80, 21), (160, 42), (100, 30), (237, 58))
+  Picture.new(columns, rows, :street)
+}
+
+fn pixels_of(canvas: Picture) -> List<Pixel> {
+  var pixels = List<Pixel>()
+  for row, runs in canvas.to_frame(true).runs() {
+    for column, style in runs.flat_map(run => List.filled(run.text.char_count(), run.style)) {
+      for half, color in [style.color, style.background] {
+        center = (vec2(F64(column), F64(row * 2 + half)) + 0.5) / canvas.scale
+        pixels.push(Pixel { center, color })
+      }
+    }
+  }
+
+  pixels
+}
+
+test "each cart is behind its own bay, and shows that bay's number" {
+  index = each(0..5)
+  bay = Bay.all[index]
+  expect bay.number == index + 1 and bay.cart.center().x == bay.area.center().x
+  expect bay.cart.bottom == bay.area.top or bay.cart.top == bay.area.bottom
+
+  screen = drawn(opening())
+  (x, y) = (bay.cart.left.to_int_clamped(), bay.cart.center().y.to_int_clamped())
+  shown = List.filled_by(8, column => "{glyph_at(screen, x + column, y)}").join("")
+  expect shown == "{bay.number} No.{bay.number} {bay.number}"
+}
+
+// The centers of the pixel that's at `point` and of its eight neighbors.
+fn centers_around(point: Vector, scale: F64) -> List<Vector> {
+  corner = (point * scale).map(pixels => pixels.floor())
+  [-0.5, 0.5, 1.5].flat_map(x => [-0.5, 0.5, 1.5].map(y => (corner + vec2(x, y)) / scale))
+}
+
+test "a bay's line is on just the pixels of the floor that border the area that's judged" {
+  var canvas = each_canvas()
+  paint(edit canvas, Shift.new(1), Porter.new())
+  on_floor = pixels_of(canvas).filter(pixel => floor.has(pixel.center))
+  for index, ink in [Ink.bay_1, :bay_2, :bay_3, :bay_4, :bay_5] {
+    (area, cart) = (Bay.all[index].area, Bay.all[index].cart)
+    for pixel in on_floor {
+      is_near = centers_around(pixel.center, canvas.scale).any(center => area.has(center))
+
+      // A center that's exactly on the cart's edge is both on the floor and in the cart.
+      expect pixel.shows(ink)
+        == ((is_near and not area.has(pixel.center)) or cart.has(pixel.center))
+    }
+  }
+}
+
+test "the concrete ends at the curbs and the edge, and no water is drawn where a fish is safe" {
+  var canvas = each_canvas()
+  paint(edit canvas, Shift.new(1), Porter.new())
+  surroundings = [Ink.street, :water, :wave, :timber, :stripe, :wheel]
+  for pixel in pixels_of(canvas) {
+    if 5.0 <= pixel.center.x <= 74.0 and 6.0 <= pixel.center.y <= 38.0 {
+      expect not surroundings.any(ink => pixel.shows(ink))
+    } else {
+      expect not pixel.shows(:concrete)
+    }
+  }
+}
+
+const inks_by_coats = [
+  Ink.concrete,
+  :glaze_1,
+  :glaze_2,
+  :glaze_3,
+  :glaze_4,
+  :glaze_5,
+  :glaze_6,
+  :glaze_7,
+  :glaze_8,
+]
+
+test "no two thicknesses of glaze, and no two bays, look alike with color or without" {
+  inks = inks_by_coats + Bay.all.map(bay => bay_ink(bay))
+  expect Set.of(inks.map(ink => ink.color)).size == 14
+  expect Set.of(inks.map(ink => "{ink.glyph}")).size == 14
+}
+
+test "after a morning's work, the floor shows each thickness of glaze where it lies" {
+  set_time_limit(120s)
+  var game = players.started(1), canvas = Picture.new(160, 42, :street), seen = Set<Int>()
+  players.play_carefully(edit game)
+
+  // This porter stands at the west end, out of the way.
+  paint(edit canvas, game.shift, Porter.new())
+  for pixel in pixels_of(canvas) {
+    is_on_a_line = Bay.all.any(bay => pixel.shows(bay_ink(bay)))
+    if floor.has(pixel.center) and pixel.center.x > 12.0 and not is_on_a_line {
+      coats = game.shift.glaze.coats_at(pixel.center)
+      expect pixel.shows(inks_by_coats[coats])
+      seen.add(coats)
+    }
+  }
+
+  expect seen.size == 9
+}
+
+test "a fish is drawn out to the outline that's judged, and no farther" (
+  kilos: body.Kilos,
+  turn: u8,
+) {
+  fish = Tuna { bay: :one, body: Body { kilos, middle: vec2(30.3, 20.6), heading: F64(turn) } }
+  var canvas = Picture.new(240, 63, :street)
+  paint_fish(edit canvas, fish)
+  painted = pixels_of(canvas).filter(pixel => not pixel.shows(:street)).map(pixel => pixel.center)
+  for direction in porter.Direction.all {
+    shortfall = reach(fish.body.outline(), direction.pace) - reach(painted, direction.pace)
+
+    // A tip of the tail is too thin to cover the centers of its last two pixels.
+    expect -1e-9 <= shortfall < 2.0 / canvas.scale
+  }
+}
+
+fn reach(points: [Vector], direction: Vector) -> F64 {
+  points.map(point => point.dot(direction)).max() else panic("there are no points")
+}
+
+test "a fish has the color of its own bay, and looks bruised only if it is" {
+  shape = Body { kilos: 80, middle: vec2(30.0, 20.0) }
+  fish = Tuna { bay: each(Bay.all), body: shape, is_bruised: each(false, true) }
+  var canvas = Picture.new(80, 21, :street)
+  paint_fish(edit canvas, fish)
+  pixels = pixels_of(canvas)
+  expect Bay.all.filter(bay => pixels.any(pixel => pixel.shows(bay_ink(bay)))) == [fish.bay]
+  expect pixels.any(pixel => pixel.shows(:bruise)) == fish.is_bruised
+}
+
+test "a cart holds one fish for each of its buyer's deliveries" {
+  morning = players.mixed_morning().shift
+  var canvas = Picture.new(80, 21, :street)
+  paint(edit canvas, morning, Porter.new())
+  loaded = pixels_of(canvas).filter(pixel => pixel.shows(:belly))
+  for bay in Bay.all {
+    // The cart's number hides its lower half.
+    strip = Rect { ..bay.cart, top: bay.cart.top + 1.0, bottom: bay.cart.top + 2.0 }
+    expect loaded.count(pixel => strip.has(pixel.center))
+      == morning.lots.count(fish => fish.bay == bay and fish.status is :delivered)
+  }
 }
