@@ -1,7 +1,8 @@
 // Whole mornings, played with only the moves that a player has.
 import random
-import ./dock { Bay }
+import ./overlaps { is_clear_of_solids }
 import ./players { Whim, act_on, play_carefully, started, wait }
+import ./dock
 
 test "a careful player can deliver all forty with minutes to spare" {
   set_time_limit(120s)
@@ -25,8 +26,7 @@ fn check_wild_play(seed: u64, whims: [Whim]) {
       game.beat()
       for fish in game.shift.lots.filter(lot => lot.status is :on_dock) {
         expect dock.floor.has(fish.body.middle) and fish.body.velocity.length() < 60.0
-        expect fish.body.outline().all(corner => corner.x >= 5.0 and corner.y >= 6.0)
-        expect not fish.body.outline().any(corner => Bay.all.any(bay => bay.cart.has(corner)))
+        expect is_clear_of_solids(fish.body)
       }
     }
   }

@@ -38,11 +38,12 @@ fn Body.forward(self) -> Vector { vec2(@heading.cos(), @heading.sin()) }
 // `along` runs from -0.5 at the end of the tail to 0.5 at the nose.
 pub fn Body.spine(self, along: F64) -> Vector { @middle + @forward() * (along * @length()) }
 
-// The corners of the fish's shape, in no useful order.
+// The corners of the fish's shape, in order around it. The `perpendicular` of the way from each to
+// the next points out of the fish.
 pub fn Body.outline(self) -> List<Vector> {
   across = @forward().perpendicular() * @length()
   ribs.map(rib => @spine(rib.along) + across * rib.half_width)
-    + ribs.map(rib => @spine(rib.along) - across * rib.half_width)
+    + ribs.reversed().map(rib => @spine(rib.along) - across * rib.half_width)
 }
 
 // Returns the place on the fish that covers `point`, if any, in fractions of its length. Its x is

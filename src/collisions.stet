@@ -10,6 +10,10 @@ const bounciness = 0.3
 // by a cart just over the line of its bay.
 const clearance = 0.01
 
+// At the corner of a cart, freeing one part of a fish can leave others caught. The hardest shots
+// that we've found take three bounces.
+const max_bounces = 8
+
 // The curbs are deep, so that the nearest way out of one is always back onto the floor. The carts
 // of bays 1 to 3 are behind the north curb.
 const solids = [
@@ -26,9 +30,10 @@ data Contact { point: Vector, normal: Vector, depth: F64 }
 pub fn bounce_off_solids(edit fish: Body) -> F64 {
   var hardest = 0.0
   for solid in solids {
-    // A fish that wraps around the corner of a cart is caught on two sides.
-    for _ in 0..2 {
-      contacts = fish.outline().filter_map(corner => way_out(solid, corner))
+    if (solid.nearest(fish.middle) - fish.middle).length() > fish.length() { continue }
+
+    for _ in 0..max_bounces {
+      contacts = contacts_with(solid, fish.outline())
       deepest = contacts.max_by(contact => contact.depth) else break
       hardest = max(hardest, bounce(edit fish, deepest))
     }
@@ -63,15 +68,46 @@ pub fn bounce_apart(edit a: Body, edit b: Body) -> F64 {
 
 pub fn are_touching(a: Body, b: Body) -> Bool { contact_between(a, b) is not none }
 
-fn way_out(solid: Rect, point: Vector) -> Contact? {
-  if not solid.has(point) { return none }
+// There's a contact for each straight stretch of skin that's in the solid.
+fn contacts_with(solid: Rect, outline: [Vector]) -> List<Contact> {
+  var contacts = List<Contact>()
+  for index, from in outline {
+    to = outline[(index + 1) % outline.size]
+    if way_out(solid, from, to) is some(contact) { contacts.push(contact) }
+  }
+
+  contacts
+}
+
+// The shortest move that takes a stretch of skin out of a solid: through one of the solid's sides,
+// or back off a corner that has dug in between the stretch's ends.
+fn way_out(solid: Rect, from: Vector, to: Vector) -> Contact? {
+  (west, east) = if from.x <= to.x { (from, to) } else { (to, from) }
+  (north, south) = if from.y <= to.y { (from, to) } else { (to, from) }
   sides = [
-    Contact { point, normal: vec2(-1.0, 0.0), depth: point.x - solid.left },
-    Contact { point, normal: vec2(1.0, 0.0), depth: solid.right - point.x },
-    Contact { point, normal: vec2(0.0, -1.0), depth: point.y - solid.top },
-    Contact { point, normal: vec2(0.0, 1.0), depth: solid.bottom - point.y },
+    Contact { point: east, normal: vec2(-1.0, 0.0), depth: east.x - solid.left },
+    Contact { point: west, normal: vec2(1.0, 0.0), depth: solid.right - west.x },
+    Contact { point: south, normal: vec2(0.0, -1.0), depth: south.y - solid.top },
+    Contact { point: north, normal: vec2(0.0, 1.0), depth: solid.bottom - north.y },
   ]
-  sides.min_by(side => side.depth)
+  by_side = try sides.min_by(side => side.depth)
+  if by_side.depth < 0.0 { return none }
+
+  by_corner = try way_off_corner(solid, from, to)
+  if by_corner.depth < by_side.depth { by_corner } else { by_side }
+}
+
+// Returns none if the whole solid is on one side of the line through `from` and `to`.
+fn way_off_corner(solid: Rect, from: Vector, to: Vector) -> Contact? {
+  stretch = to - from
+  normal = -stretch.perpendicular() / stretch.length()
+  corners = solid.corners()
+  deepest = try corners.max_by(corner => corner.dot(normal))
+  depth = (deepest - from).dot(normal)
+  if depth < 0.0 or corners.all(corner => (corner - from).dot(normal) > 0.0) { return none }
+
+  share = (deepest - from).dot(stretch) / stretch.length_squared()
+  Contact { point: from.mix(to, share.clamp(0.0, 1.0)), normal, depth }
 }
 
 // The deepest overlap of two fish, as it's felt by `a`.

@@ -1,9 +1,13 @@
+import random
 import ./body { Kilos }
+import ./overlaps { is_clear_of_solids }
 
 type Degrees = Int where 0 <= it < 360
 type Speed = Int where 1 <= it <= 50
 
 fn radians(angle: Degrees) -> F64 { F64(angle).to_radians() }
+
+fn unit(angle: Degrees) -> Vector { vec2(radians(angle).cos(), radians(angle).sin()) }
 
 fn momentum(fish: Body) -> Vector { fish.velocity * F64(fish.kilos) }
 
@@ -39,17 +43,17 @@ fn check_shot(kilos: Kilos, heading: Degrees, course: Degrees, speed: Speed, bay
     vec2(12.0, 12.0)
   }
 
-  velocity = vec2(radians(course).cos(), radians(course).sin()) * F64(speed)
-  var fish = Body { kilos, middle, heading: radians(heading), velocity }
+  velocity = unit(course) * F64(speed)
+  check_slide(Body { kilos, middle, heading: radians(heading), velocity })
+}
+
+fn check_slide(take fish: Body) {
   while not fish.is_at_rest() and not dock.is_past_edge(fish.middle) {
     before = energy(fish)
     fish.slide(2.6, 0.01)
     _ = bounce_off_solids(edit fish)
     expect energy(fish) <= before
-    for corner in fish.outline() {
-      expect corner.x >= 5.0 and corner.y >= 6.0
-      expect not Bay.all.any(buyer => buyer.cart.has(corner))
-    }
+    expect is_clear_of_solids(fish)
   }
 }
 
@@ -65,6 +69,46 @@ test "no shot gets through a curb or a cart, or gains energy from one" (
 
 test "a fish that catches the corner of a cart is freed from both sides" {
   check_shot(80, 1, 18, 16, :five)
+}
+
+test "the corner of a cart stops a flank, between two corners of the outline" {
+  // The fish lies across the cart's northwest corner, at (35, 38), and is sliding onto it.
+  var fish = Body {
+    kilos: 240,
+    middle: vec2(35.0, 38.0) + unit(315) * 3.0 - unit(45) * 0.6,
+    heading: radians(315),
+    velocity: unit(45) * 12.0,
+  }
+
+  expect not fish.outline().any(corner => Bay.five.cart.has(corner))
+  expect not is_clear_of_solids(fish)
+  expect 10.0 < bounce_off_solids(edit fish) <= 12.0
+  expect is_clear_of_solids(fish)
+}
+
+test "a fish that's caught in three places at once is freed" {
+  var fish = each(
+    Body { kilos: 118, middle: vec2(34.07, 37.353), heading: 4.7514 },
+    Body { kilos: 108, middle: vec2(43.758, 36.917), heading: 0.0312 },
+    Body { kilos: 134, middle: vec2(57.816, 37.133), heading: 4.7459 },
+  )
+
+  _ = bounce_off_solids(edit fish)
+  expect is_clear_of_solids(fish)
+}
+
+test "no fish that's flung spinning at the corner of a cart gets any of its skin in" (seed: u64) {
+  var rng = random.new(seed)
+  for x in [35.0, 43.0, 59.0, 67.0] {
+    course = unit(rng.between(45, 135))
+    check_slide(Body {
+      kilos: rng.between(body.min_kilos, body.max_kilos),
+      middle: vec2(x + rng.float() * 8.0 - 4.0, 38.0) - course * 8.5,
+      heading: radians(rng.below(360)),
+      velocity: course * F64(rng.between(7, 60)),
+      spin: rng.float() * 24.0 - 12.0,
+    })
+  }
 }
 
 test "two fish keep their momentum, lose energy and part" (

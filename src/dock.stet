@@ -17,6 +17,14 @@ pub fn Rect.has(self, point: Vector) -> Bool {
 
 pub fn Rect.center(self) -> Vector { vec2((@left + @right) / 2.0, (@top + @bottom) / 2.0) }
 
+pub fn Rect.corners(self) -> [Vector; 4] {
+  [vec2(@left, @top), vec2(@right, @top), vec2(@right, @bottom), vec2(@left, @bottom)]
+}
+
+pub fn Rect.nearest(self, point: Vector) -> Vector {
+  point.max(vec2(@left, @top)).min(vec2(@right, @bottom))
+}
+
 // The size of the whole scene, with the water.
 pub const width = 80
 pub const height = 42

@@ -1,0 +1,29 @@
+// Tells whether any of a fish is in a curb or a cart. It goes by the shape that's drawn, and shares
+// nothing with the code that bounces fish.
+import vectors { vec2 }
+import ./body { Body }
+import ./dock { Bay, Rect }
+
+const samples_per_side = 80
+
+pub fn is_clear_of_solids(fish: Body) -> Bool {
+  fish.outline().all(corner => corner.x >= 5.0 and corner.y >= 6.0)
+    and not Bay.all.any(bay => overlaps(fish, bay.cart))
+}
+
+fn overlaps(fish: Body, cart: Rect) -> Bool {
+  Rect { left, top, right, bottom } = cart
+  nearest = fish.middle.max(vec2(left, top)).min(vec2(right, bottom))
+  if (nearest - fish.middle).length() > 6.0 { return false }  // No fish reaches that far.
+  if fish.outline().any(corner => cart.has(corner)) { return true }
+
+  corners = [vec2(left, top), vec2(right, top), vec2(right, bottom), vec2(left, bottom)]
+  for side, start in corners {
+    for sample in 0..samples_per_side {
+      point = start.mix(corners[(side + 1) % 4], F64(sample) / F64(samples_per_side))
+      if fish.place_over(point) is not none { return true }
+    }
+  }
+
+  false
+}
