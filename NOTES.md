@@ -7,6 +7,9 @@
 - **Does a bruised fish still count when it's delivered?** The spec doesn't say. Here it does, and
   the tally lists it under both headings.
 - **When do the trucks leave?** The spec gives no time. Here it's after twelve minutes.
+- **Should a fish that rebounds feel the glaze that it has just laid?** The spec says that the glaze
+  beneath a fish decides its slide, but also that trails are lanes for later fish. Here it doesn't
+  feel it until its next slide, though the trail is drawn at once.
 
 ## Rules that must always hold
 1. A delivery counts only when my whole fish is at rest in the bay with its number, and then it
@@ -27,7 +30,8 @@
 - A fish falls into the harbor when its middle passes the edge, and it can't be got back.
 - A fish is tallied as bruised once, however often it's knocked. The pole never bruises.
 - Each pass adds a coat of glaze, up to eight, where a push goes about five times as far. Glaze never
-  melts, and doesn't speed up the slide that lays it.
+  melts, and doesn't speed up the slide that lays it, even on a rebound. A slide lasts until the
+  fish stops or the pole strikes it again.
 - A moving fish can be pushed, to steer or stop it.
 - The porter steps over fish, and can't fall in.
 - The trucks leave early once no fish is left. A fish that's still moving when they leave doesn't count.

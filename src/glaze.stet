@@ -13,27 +13,36 @@ const belly_radius = 2.4
 
 pub type Coats = Int where 0 <= it <= max_coats
 
-pub type Glaze { coats: List<Coats> } where coats.size == dock.width * dock.height
+// For each square, how many times a belly has passed over it. The count goes on past `max_coats`,
+// so that a slide's own passes can be taken off it exactly.
+pub type Glaze { passes: List<Size> } where passes.size == dock.width * dock.height
 
-pub fn Glaze.new() -> Glaze { Glaze { coats: List.filled(dock.width * dock.height, 0) } }
+// The passes that one slide has made so far, by square. They don't speed up that slide, even if it
+// rebounds over them.
+pub type Trail { passes: Map<Size, Size> }
+
+pub const no_trail = Trail { passes: Map() }
+
+pub fn Glaze.new() -> Glaze { Glaze { passes: List.filled(dock.width * dock.height, 0) } }
 
 // There's no glaze outside the scene.
-pub fn Glaze.coats_at(self, point: Vector) -> Coats {
-  if square_at(point) is some(square) { @coats[square] } else { 0 }
+pub fn Glaze.coats_at(self, point: Vector, without: Trail = no_trail) -> Coats {
+  square = square_at(point) else return 0
+  (@passes[square] - (without.passes.get(square) else 0)).clamp(0, max_coats)
 }
 
 // The average friction under the belly of a fish whose middle is here.
-pub fn Glaze.friction_under(self, middle: Vector) -> F64 {
+pub fn Glaze.friction_under(self, middle: Vector, without: Trail = no_trail) -> F64 {
   patch = belly(middle)
-  patch.sum(point => friction_by_coats[@coats_at(point)]) / F64(patch.size)
+  patch.sum(point => friction_by_coats[@coats_at(point, without)]) / F64(patch.size)
 }
 
-// Adds a coat to each square that a belly uncovers in a short move. Since a square is glazed only
-// as the fish leaves it, a trail speeds up later slides and not the one that lays it.
-pub fn Glaze.add_trail(edit self, from: Vector, to: Vector) {
+// Adds a coat to each square that a belly uncovers in a short move, and notes it in `trail`.
+pub fn Glaze.add_trail(edit self, from: Vector, to: Vector, edit trail: Trail) {
   for point in belly(from) {
     if not is_under_belly(point, to) and square_at(point) is some(square) {
-      @coats[square] = min(@coats[square] + 1, max_coats)
+      @passes[square] += 1
+      trail.passes.get_or_insert(square, 0) += 1
     }
   }
 }

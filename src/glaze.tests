@@ -1,11 +1,11 @@
 // Drags a belly east from x = 10 to x = 40 along y = 20, and returns the least friction that it
 // met.
 fn drag_east(edit glaze: Glaze, steps: Int = 100) -> F64 {
-  var least = dry_friction
+  var least = dry_friction, trail = copy no_trail
   for step in 0..steps {
     from = vec2(10.0 + 30.0 * F64(step) / F64(steps), 20.0)
     least = min(least, glaze.friction_under(from))
-    glaze.add_trail(from, vec2(10.0 + 30.0 * F64(step + 1) / F64(steps), 20.0))
+    glaze.add_trail(from, vec2(10.0 + 30.0 * F64(step + 1) / F64(steps), 20.0), edit trail)
   }
 
   least
@@ -23,6 +23,15 @@ test "a slide leaves one coat along its path at any speed, and none beside it" {
 test "a fish isn't sped up by the trail that it's laying" {
   var glaze = Glaze.new()
   expect drag_east(edit glaze) == dry_friction
+}
+
+test "a slide feels the coats that others lay on its trail meanwhile, and only those" {
+  others = each(0..=9)
+  var glaze = Glaze.new(), trail = copy no_trail
+  glaze.add_trail(vec2(25.0, 20.0), vec2(25.0, 30.0), edit trail)
+  for _ in 0..others { _ = drag_east(edit glaze) }
+  expect glaze.coats_at(vec2(25.0, 20.0)) == min(others + 1, 8)
+  expect glaze.coats_at(vec2(25.0, 20.0), without: trail) == min(others, 8)
 }
 
 test "a lane gets quicker with each fish, until it has eight coats" {
@@ -43,8 +52,8 @@ test "a fish that's half on a lane gets part of its speed" {
 }
 
 test "a trail off the side of the scene doesn't come back on the other side" {
-  var glaze = Glaze.new()
-  glaze.add_trail(vec2(79.5, 20.0), vec2(79.5, 30.0))
+  var glaze = Glaze.new(), trail = copy no_trail
+  glaze.add_trail(vec2(79.5, 20.0), vec2(79.5, 30.0), edit trail)
   expect glaze.coats_at(vec2(79.5, 20.5)) == 1
   expect glaze.coats_at(vec2(0.5, 21.5)) == 0
 }

@@ -71,11 +71,11 @@ test "a fish on the very corner of the dock can be pushed back in" {
 }
 
 test "the weakest push is a small nudge, even for the lightest fish on the thickest glaze" {
-  var player = Porter.new(), ice = glaze.Glaze.new()
+  var player = Porter.new(), ice = glaze.Glaze.new(), trail = copy glaze.no_trail
   var fish = lying(16.0, 22.0)
   fish.body.kilos = body.min_kilos
   player.strength = 1
-  for _ in 0..glaze.max_coats { ice.add_trail(fish.body.middle, vec2(0.0, 0.0)) }
+  for _ in 0..glaze.max_coats { ice.add_trail(fish.body.middle, vec2(0.0, 0.0), edit trail) }
 
   push = player.line_up([fish]) else panic("the fish is in reach")
   fish.body.push(push.point, push.direction, push.speed)

@@ -2,7 +2,7 @@
 import ./auction { catch_size }
 import ./collisions
 import ./dock { Vector }
-import ./glaze { Glaze }
+import ./glaze { Glaze, Trail, no_trail }
 import ./tuna { Tuna, rests_in_its_bay }
 
 // The fastest fish moves about half a pace in a step, so it can't jump through anything.
@@ -16,8 +16,9 @@ pub type Shift {
   pub readonly lots: List<Tuna>,
   pub readonly glaze: Glaze,
   pub readonly steps_left: Size,
+  trails: List<Trail>,  // by lot, of the slide that's under way
 }
-  claim @lots.size == catch_size
+  claim @lots.size == catch_size and @trails.size == catch_size
 
   // Only a whole fish at rest in its own bay is ever counted as delivered.
   claim every fish in @lots {
@@ -47,7 +48,12 @@ pub data Tally { delivered: Size, bruised: Size, sunk: Size, to_go: Size }
 pub data Push { lot: Size, point: Vector, direction: Vector, speed: F64 }
 
 pub fn Shift.new(seed: u64) -> Shift {
-  Shift { lots: auction.sell_catch(seed), glaze: Glaze.new(), steps_left: shift_steps }
+  Shift {
+    lots: auction.sell_catch(seed),
+    glaze: Glaze.new(),
+    steps_left: shift_steps,
+    trails: List.filled(catch_size, no_trail),
+  }
 }
 
 pub fn Shift.tally(self) -> Tally {
@@ -85,7 +91,11 @@ pub fn Shift.push(edit self, push: Push) {
   require push.lot < @lots.size and @lots[push.lot].status is :on_dock
 
   if @steps_left == 0 { return }
+  before = @lots[push.lot].body
   @lots[push.lot].body.push(push.point, push.direction, push.speed)
+
+  // A push that catches the fish starts a new slide.
+  if @lots[push.lot].body != before { @trails[push.lot] = no_trail }
 }
 
 pub fn Shift.step(edit self) {
@@ -98,7 +108,7 @@ pub fn Shift.step(edit self) {
   @steps_left -= 1
 
   auction.bring_out_next(edit @lots)
-  for edit fish in @lots { slide(edit fish, edit @glaze) }
+  for lot, edit fish in @lots { slide(edit fish, edit @trails[lot], edit @glaze) }
   bounce_off_each_other(edit @lots)
   for edit fish in @lots {
     // The curbs come last, since one fish can press another into them.
@@ -110,11 +120,12 @@ pub fn Shift.step(edit self) {
   }
 }
 
-fn slide(edit fish: Tuna, edit floor: Glaze) {
+fn slide(edit fish: Tuna, edit trail: Trail, edit floor: Glaze) {
   if fish.status is not :on_dock or fish.body.is_at_rest() { return }
   start = fish.body.middle
-  fish.body.slide(floor.friction_under(start), step_seconds)
-  floor.add_trail(start, fish.body.middle)
+  fish.body.slide(floor.friction_under(start, without: trail), step_seconds)
+  floor.add_trail(start, fish.body.middle, edit trail)
+  if fish.body.is_at_rest() { trail = no_trail }
 }
 
 fn bounce_off_each_other(edit lots: [Tuna]) {

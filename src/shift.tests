@@ -21,9 +21,18 @@ fn wait(edit morning: Shift, steps: Int) {
   for _ in 0..steps { morning.step() }
 }
 
-fn shove(edit morning: Shift, lot: Size, direction: Vector, speed: F64) {
+fn strike(edit morning: Shift, lot: Size, direction: Vector, speed: F64) {
   morning.push(Push { lot, point: morning.lots[lot].body.middle, direction, speed })
+}
+
+fn shove(edit morning: Shift, lot: Size, direction: Vector, speed: F64) {
+  strike(edit morning, lot, direction, speed)
   wait(edit morning, 600)
+}
+
+fn glaze_over(edit morning: Shift, from: Vector, to: Vector) {
+  var trail = copy no_trail
+  morning.glaze.add_trail(from, to, edit trail)
 }
 
 test "a fish that stops in its bay counts once, however long we wait" {
@@ -50,7 +59,7 @@ test "on a glazed lane, the same shove shoots through the bay and into the harbo
   var morning = shift_with([lying(:three, 44.0, 10.0)])
   for _ in 0..3 {
     for x in 40..70 {
-      morning.glaze.add_trail(vec2(F64(x), 10.0), vec2(F64(x + 1), 10.0))
+      glaze_over(edit morning, vec2(F64(x), 10.0), vec2(F64(x + 1), 10.0))
     }
   }
 
@@ -66,6 +75,66 @@ test "a fish goes farther on the trail of an earlier one" {
   shove(edit glazed, 1, east, 60.0)
   shove(edit glazed, 0, east, 40.0)
   expect glazed.lots[0].body.middle.x > dry.lots[0].body.middle.x + 3.5
+}
+
+// Where a lone fish stops if it lays no glaze at all.
+fn stop_with_no_trail(take fish: Body, floor: Glaze) -> Body {
+  while not fish.is_at_rest() and not dock.is_past_edge(fish.middle) {
+    fish.slide(floor.friction_under(fish.middle), 0.01)
+    _ = collisions.bounce_off_solids(edit fish)
+  }
+
+  fish
+}
+
+// A fish of 80 kg that faces the north curb, on a lane that earlier fish have glazed.
+fn facing_the_curb(earlier_fish: Int) -> Shift {
+  var morning = shift_with([lying(:five, 40.0, 30.0, -pi / 2.0)])
+  morning.lots[0].body.kilos = 80
+  for _ in 0..earlier_fish {
+    for y in 6..38 {
+      glaze_over(edit morning, vec2(40.0, F64(y)), vec2(40.0, F64(y + 1)))
+    }
+  }
+
+  morning
+}
+
+test "a fish that rebounds over its own trail stops where it would with no trail" {
+  var morning = facing_the_curb(each(0, 1, 7, 8, 9))
+  strike(edit morning, 0, north, 47.0)
+  expected = stop_with_no_trail(morning.lots[0].body, morning.glaze)
+  wait(edit morning, 600)
+  expect morning.lots[0].body == expected and expected.middle.y > 11.0
+}
+
+test "a fish's trail speeds its next push, whether or not it had stopped" {
+  var morning = facing_the_curb(0)
+  strike(edit morning, 0, north, 28.0)
+  wait(edit morning, each(120, 600))
+  strike(edit morning, 0, -north, 22.0)
+  expected = stop_with_no_trail(morning.lots[0].body, morning.glaze)
+  on_dry = stop_with_no_trail(morning.lots[0].body, Glaze.new())
+  wait(edit morning, 600)
+  expect morning.lots[0].body == expected and expected.middle.y > on_dry.middle.y + 1.0
+}
+
+test "a fish that has stopped, and is knocked back along its trail, is sped by it" {
+  var morning = facing_the_curb(0)
+  shove(edit morning, 0, north, 28.0)
+  morning.lots[0].body.velocity = -north * 15.0
+  expected = stop_with_no_trail(morning.lots[0].body, morning.glaze)
+  wait(edit morning, 600)
+  expect morning.lots[0].body == expected
+}
+
+test "a pole that can't catch a rebounding fish changes nothing" {
+  var morning = facing_the_curb(0)
+  strike(edit morning, 0, north, 47.0)
+  wait(edit morning, 70)
+  before = copy morning
+  strike(edit morning, 0, -north, 4.0)
+  expect morning == before
 }
 
 test "a cart stops a slow fish unharmed, and bruises a fast one, which still counts" {
