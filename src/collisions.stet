@@ -28,6 +28,8 @@ data Contact { point: Vector, normal: Vector, depth: F64 }
 
 // Returns the speed of the hardest knock, which is 0 if there was none.
 pub fn bounce_off_solids(edit fish: Body) -> F64 {
+  claim fish.kilos == old fish.kilos
+
   var hardest = 0.0
   for solid in solids {
     if (solid.nearest(fish.middle) - fish.middle).length() > fish.length() { continue }
@@ -53,6 +55,8 @@ fn bounce(edit fish: Body, contact: Contact) -> F64 {
 
 // Returns the speed of the knock, which is 0 if there was none.
 pub fn bounce_apart(edit a: Body, edit b: Body) -> F64 {
+  claim a.kilos == old a.kilos and b.kilos == old b.kilos
+
   Contact { point, normal, depth } = contact_between(a, b) else return 0.0
   closing_speed = max((b.velocity_at(point) - a.velocity_at(point)).dot(normal), 0.0)
   mobility = a.mobility(point, normal) + b.mobility(point, normal)

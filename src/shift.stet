@@ -3,7 +3,7 @@ import ./auction { catch_size }
 import ./collisions
 import ./dock { Vector }
 import ./glaze { Glaze, Trail, no_trail }
-import ./tuna { Tuna, rests_in_its_bay }
+import ./tuna { Tuna, has_passed_the_edge, rests_in_its_bay }
 
 // The fastest fish moves about half a pace in a step, so it can't jump through anything.
 pub const steps_per_second = 100
@@ -25,6 +25,11 @@ pub type Shift {
     if fish.status is :delivered { rests_in_its_bay(fish) }
   }
 
+  // A fish is in the harbor only if its middle passed the edge, and then it can't be on the dock.
+  claim every fish in @lots {
+    if has_passed_the_edge(fish) { fish.status is not :on_dock } else { fish.status is not :sunk }
+  }
+
   claim every method { is_fair_change(old @lots, @lots) }
 
   // Once the trucks have left, nothing happens to any fish.
@@ -32,10 +37,13 @@ pub type Shift {
     if old @steps_left == 0 { @steps_left == 0 and identical(@lots, old @lots) }
   }
 
-// No fish changes its number or loses a bruise, and one that's delivered or sunk stays as it is.
+// No fish changes its number or its weight, loses a bruise or goes back into the hall, and one
+// that's delivered or sunk stays as it is.
 spec fn is_fair_change(before: [Tuna], after: [Tuna]) -> Bool {
   after.size == before.size and every lot in 0..before.size {
     after[lot].bay == before[lot].bay
+      and after[lot].body.kilos == before[lot].body.kilos
+      and (after[lot].status is not :waiting or before[lot].status is :waiting)
       and (after[lot].is_bruised or not before[lot].is_bruised)
       and if before[lot].status is :delivered | :sunk { identical(after[lot], before[lot]) }
   }
@@ -90,6 +98,12 @@ pub fn Shift.is_over(self) -> Bool { @steps_left == 0 or @tally().to_go == 0 }
 pub fn Shift.push(edit self, push: Push) {
   require push.lot < @lots.size and @lots[push.lot].status is :on_dock
 
+  // The pole touches just one fish, and never bruises it.
+  claim every lot, fish in @lots {
+    identical(fish, Tuna { ..(old @lots)[lot], body: fish.body })
+      and (lot == push.lot or identical(fish.body, (old @lots)[lot].body))
+  }
+
   if @steps_left == 0 { return }
   before = @lots[push.lot].body
   @lots[push.lot].body.push(push.point, push.direction, push.speed)
@@ -120,7 +134,18 @@ pub fn Shift.step(edit self) {
   }
 }
 
+// All that the physics may do is move and bruise a fish that's on the dock.
+spec fn is_only_jostled(before: Tuna, after: Tuna) -> Bool {
+  after.bay == before.bay
+    and after.body.kilos == before.body.kilos
+    and after.status == before.status
+    and (after.is_bruised or not before.is_bruised)
+    and (before.status is :on_dock or identical(after, before))
+}
+
 fn slide(edit fish: Tuna, edit trail: Trail, edit floor: Glaze) {
+  claim is_only_jostled(old fish, fish)
+
   if fish.status is not :on_dock or fish.body.is_at_rest() { return }
   start = fish.body.middle
   fish.body.slide(floor.friction_under(start, without: trail), step_seconds)
@@ -129,6 +154,8 @@ fn slide(edit fish: Tuna, edit trail: Trail, edit floor: Glaze) {
 }
 
 fn bounce_off_each_other(edit lots: [Tuna]) {
+  claim every lot in 0..lots.size { is_only_jostled((old lots)[lot], lots[lot]) }
+
   for second in 0..lots.size {
     if lots[second].status is not :on_dock { continue }
     for first in 0..second {

@@ -21,11 +21,18 @@ pub spec fn rests_in_its_bay(fish: Tuna) -> Bool {
     }
 }
 
+// The floor is open to the harbor on its east and south sides.
+pub spec fn has_passed_the_edge(fish: Tuna) -> Bool {
+  fish.body.middle.x > dock.floor.right or fish.body.middle.y > dock.floor.bottom
+}
+
 // Decides whether a fish on the dock has been delivered, or has tipped into the harbor.
 pub fn Tuna.settle(edit self) {
   claim identical(self, Tuna { ..old self, status: @status })
   claim if old @status is :on_dock {
     (@status is :delivered) == rests_in_its_bay(self)
+      and (@status is :sunk) == (has_passed_the_edge(self) and not rests_in_its_bay(self))
+      and @status is not :waiting
   } else {
     @status == old @status
   }
