@@ -31,6 +31,10 @@ pub fn Glaze.coats_at(self, point: Vector, without: Trail = no_trail) -> Coats {
   (@passes[square] - (without.passes.get(square) else 0)).clamp(0, max_coats)
 }
 
+pub spec fn is_nowhere_thinner(after: Glaze, before: Glaze) -> Bool {
+  every point: Vector { after.coats_at(point) >= before.coats_at(point) }
+}
+
 // The average friction under the belly of a fish whose middle is here.
 pub fn Glaze.friction_under(self, middle: Vector, without: Trail = no_trail) -> F64 {
   patch = belly(middle)
@@ -39,6 +43,20 @@ pub fn Glaze.friction_under(self, middle: Vector, without: Trail = no_trail) -> 
 
 // Adds a coat to each square that a belly uncovers in a short move, and notes it in `trail`.
 pub fn Glaze.add_trail(edit self, from: Vector, to: Vector, edit trail: Trail) {
+  claim is_nowhere_thinner(self, old self)
+
+  // The fish leaves glaze behind it.
+  claim every point in belly(from) {
+    if not is_under_belly(point, to) and square_at(point) is not none {
+      @coats_at(point) >= min((old self).coats_at(point) + 1, 8)
+    }
+  }
+
+  // The slide that lays it can't feel it.
+  claim every point: Vector {
+    @coats_at(point, without: trail) == (old self).coats_at(point, without: old trail)
+  }
+
   for point in belly(from) {
     if not is_under_belly(point, to) and square_at(point) is some(square) {
       @passes[square] += 1

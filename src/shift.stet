@@ -32,6 +32,9 @@ pub type Shift {
 
   claim every method { is_fair_change(old @lots, @lots) }
 
+  // Glaze is never lost.
+  claim every method { glaze.is_nowhere_thinner(@glaze, old @glaze) }
+
   // Once the trucks have left, nothing happens to any fish.
   claim every method {
     if old @steps_left == 0 { @steps_left == 0 and identical(@lots, old @lots) }
@@ -145,6 +148,7 @@ spec fn is_only_jostled(before: Tuna, after: Tuna) -> Bool {
 
 fn slide(edit fish: Tuna, edit trail: Trail, edit floor: Glaze) {
   claim is_only_jostled(old fish, fish)
+  claim glaze.is_nowhere_thinner(floor, old floor)
 
   if fish.status is not :on_dock or fish.body.is_at_rest() { return }
   start = fish.body.middle
