@@ -1,4 +1,6 @@
 // A frozen tuna as a rigid body: its shape, and how it answers to a push and to friction.
+part body_laws
+
 import vectors { vec2 }
 import ./dock { Rect, Vector }
 
@@ -101,6 +103,12 @@ pub fn Body.push(edit self, point: Vector, direction: Vector, speed: F64) {
   @apply_impulse(point, direction * impulse)
 }
 
+pub fn Body.after_push(self, point: Vector, direction: Vector, speed: F64) -> Body {
+  var moved = copy self
+  moved.push(point, direction, speed)
+  moved
+}
+
 // Moves on by `seconds`, on a floor that takes `friction` off the speed in each second.
 pub fn Body.slide(edit self, friction: F64, seconds: F64) {
   @middle += @velocity * seconds
@@ -109,6 +117,12 @@ pub fn Body.slide(edit self, friction: F64, seconds: F64) {
   loss = friction * seconds
   @velocity = @velocity * fraction_left(@velocity.length(), loss)
   @spin *= fraction_left(@spin.abs(), loss * 4.0 / @length())
+}
+
+pub fn Body.after_slide(self, friction: F64, seconds: F64) -> Body {
+  var moved = copy self
+  moved.slide(friction, seconds)
+  moved
 }
 
 // Friction brings a fish to a dead stop, and never turns it back.

@@ -1,11 +1,14 @@
 // The ice that fish leave on the floor, as a number of coats on each square pace.
+part glaze_laws
+
 import vectors { vec2 }
 import ./dock { Vector }
 
-// The speed that a fish loses in a second, by the coats beneath it.
-const friction_by_coats = [14.0, 10.8, 8.6, 7.0, 5.7, 4.7, 3.8, 3.1, 2.6]
+// The speed that a fish loses in a second, by the coats beneath it. It's in tenths of a pace a
+// second, so that a sum of these is exact.
+const friction_tenths = [140, 108, 86, 70, 57, 47, 38, 31, 26]
 
-pub const dry_friction = friction_by_coats[0]
+pub const dry_friction = F64(friction_tenths[0]) / 10.0
 pub const max_coats = 8
 
 // A fish rests on its belly, which is a round patch under its middle.
@@ -38,7 +41,7 @@ pub spec fn is_nowhere_thinner(after: Glaze, before: Glaze) -> Bool {
 // The average friction under the belly of a fish whose middle is here.
 pub fn Glaze.friction_under(self, middle: Vector, without: Trail = no_trail) -> F64 {
   patch = belly(middle)
-  patch.sum(point => friction_by_coats[@coats_at(point, without)]) / F64(patch.size)
+  F64(patch.sum(point => friction_tenths[@coats_at(point, without)])) / F64(10 * patch.size)
 }
 
 // Adds a coat to each square that a belly uncovers in a short move, and notes it in `trail`.
@@ -77,10 +80,26 @@ fn is_under_belly(point: Vector, middle: Vector) -> Bool {
 
 // The centers of the squares under a belly.
 fn belly(middle: Vector) -> List<Vector> {
+  claim result.size <= 25
+  claim if dock.floor.has(middle) { result.size > 0 }
+
   nearest = middle.map(coordinate => coordinate.floor()) + 0.5
   var centers = List<Vector>()
-  for down in -2..=2 {
-    for across in -2..=2 {
+  spec has_nearest = is_under_belly(nearest + vec2(0.0, 0.0), middle)
+  prove if dock.floor.has(middle) { has_nearest } by {
+    spec offset = nearest + vec2(0.0, 0.0) - middle
+    prove offset.x.abs() <= 1.0 and offset.y.abs() <= 1.0
+    prove offset.length_squared() <= 3.0
+  }
+
+  for down in -2..3 {
+    invariant centers.size <= 5 * (down + 2)
+    invariant if has_nearest and down > 0 { centers.size > 0 }
+
+    for across in -2..3 {
+      invariant centers.size <= 5 * (down + 2) + across + 2
+      invariant if has_nearest and (down > 0 or (down == 0 and across > 0)) { centers.size > 0 }
+
       center = nearest + vec2(F64(across), F64(down))
       if is_under_belly(center, middle) { centers.push(center) }
     }

@@ -130,8 +130,7 @@ fn paint_guide(edit canvas: Picture, fish: Body, push: Push) {
     if floor.has(point) { canvas.dot(point, :sight) }
   }
 
-  var pushed = copy fish
-  pushed.push(push.point, push.direction, push.speed)
+  pushed = fish.after_push(push.point, push.direction, push.speed)
   paint_shape(edit canvas, pushed.coasted(glaze.dry_friction), _ => :ghost)
 }
 

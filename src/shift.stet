@@ -101,6 +101,14 @@ pub fn Shift.is_over(self) -> Bool { @steps_left == 0 or @tally().to_go == 0 }
 pub fn Shift.push(edit self, push: Push) {
   require push.lot < @lots.size and @lots[push.lot].status is :on_dock
 
+  // A push does the same thing to the same body, whatever its number and the rest of the morning.
+  claim if @steps_left > 0 {
+    identical(
+      @lots[push.lot].body,
+      (old @lots)[push.lot].body.after_push(push.point, push.direction, push.speed),
+    )
+  }
+
   // The pole touches just one fish, and never bruises it.
   claim every lot, fish in @lots {
     identical(fish, Tuna { ..(old @lots)[lot], body: fish.body })
@@ -149,6 +157,12 @@ spec fn is_only_jostled(before: Tuna, after: Tuna) -> Bool {
 fn slide(edit fish: Tuna, edit trail: Trail, edit floor: Glaze) {
   claim is_only_jostled(old fish, fish)
   claim glaze.is_nowhere_thinner(floor, old floor)
+
+  // Nothing but the fish's body and the glaze beneath it decides how it moves on.
+  claim if fish.status is :on_dock and not (old fish).body.is_at_rest() {
+    friction = (old floor).friction_under(old fish.body.middle, without: old trail)
+    identical(fish.body, (old fish).body.after_slide(friction, 0.01))
+  }
 
   if fish.status is not :on_dock or fish.body.is_at_rest() { return }
   start = fish.body.middle

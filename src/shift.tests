@@ -2,6 +2,7 @@ import math { pi }
 import vectors { vec2 }
 import ./body { Body }
 import ./dock { Bay }
+import ./porter { Porter, Strength }
 
 const east: Vector = vec2(1.0, 0.0)
 const north: Vector = vec2(0.0, -1.0)
@@ -168,4 +169,48 @@ test "a fish that's still sliding when the trucks leave is too late" {
   shove(edit morning, 0, east, 39.0)
   expect morning.lots[0].body.is_inside(Bay.three.area)
   expect morning.is_over() and morning.tally().delivered == 0
+}
+
+// Has the porter push the fish of `lot` from the west, and returns its body once it has stopped.
+// It's the only fish left, and lies in the open on a lane with at least this many coats.
+fn outcome(fish: Tuna, player: Porter, coats: Int, lot: Size = 0) -> Body {
+  var morning = Shift.new(1), trail = copy no_trail
+  morning.lots = List.filled(40, Tuna { ..lying(:one, 75.0, 22.0), status: :sunk })
+  morning.lots[lot] = fish
+  for x in 5..74 {
+    for y in 19..25 {
+      square = vec2(F64(x), F64(y)) + 0.5
+      while morning.glaze.coats_at(square) < coats {
+        morning.glaze.add_trail(square, vec2(0.0, 0.0), edit trail)
+      }
+    }
+  }
+
+  morning.push(player.line_up(morning.lots) else panic("the fish is in reach"))
+  while morning.lots[lot].status is :on_dock and not morning.lots[lot].body.is_at_rest() {
+    morning.step()
+  }
+
+  morning.lots[lot].body
+}
+
+test "weight, the point of the push and glaze decide a whole slide, and nothing else does" (
+  kilos: body.Kilos,
+  strength: Strength,
+  tilt: i8,
+) {
+  var fish = lying(:one, 15.0, 22.0, pi / 2.0 + F64(tilt) / 256.0), player = Porter.new()
+  fish.body.kilos = kilos
+  player.strength = strength
+  slid = outcome(fish, player, 0)
+  expect slid.heading == fish.body.heading and slid.middle.y == 22.0 and slid.middle.x > 15.0
+  expect outcome(fish, player, 8).middle.x > slid.middle.x
+  expect outcome(Tuna { ..fish, bay: :four, is_bruised: true }, player, 0, lot: 39) == slid
+
+  var heaviest = copy fish
+  heaviest.body.kilos = 240
+  expect kilos == 240 or outcome(heaviest, player, 0).middle.x < slid.middle.x
+
+  player.switch_aim()
+  expect outcome(fish, player, 8).heading > outcome(fish, player, 0).heading > fish.body.heading
 }
