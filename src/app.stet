@@ -19,6 +19,10 @@ pub type App {
   pub readonly recent: List<Event> = [],  // oldest first
   seed: u64,
 }
+  // The final tally stands until the next morning, even if the trucks were sent off early.
+  claim every method except [start_work] {
+    if old @phase is :finished { @phase is :finished and identical(@shift, old @shift) }
+  }
 
 pub fn App.new(seed: u64) -> App { App { shift: Shift.new(seed), porter: Porter.new(), seed } }
 

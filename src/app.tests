@@ -1,7 +1,7 @@
 // Whole mornings, played with only the moves that a player has.
 import random
 import ./overlaps { is_clear_of_solids }
-import ./players { Whim, act_on, play_carefully, started, wait }
+import ./players { Whim, act_on, can_reach, play_carefully, started, wait }
 import ./dock
 
 test "a careful player can deliver all forty with minutes to spare" {
@@ -33,6 +33,11 @@ fn check_wild_play(seed: u64, whims: [Whim]) {
 
   wait(edit game, 30 * beats_per_second)
   expect game.shift.lots.all(fish => fish.status is not :on_dock or fish.body.is_at_rest())
+
+  // However they've piled up, the porter can get the pole to each one.
+  for lot, fish in game.shift.lots {
+    if fish.status is :on_dock { expect can_reach(game, lot) }
+  }
 }
 
 test "in wild play, fish stay out of the curbs and carts, and come to rest" (

@@ -14,13 +14,13 @@ const clearance = 0.01
 // that we've found take three bounces.
 const max_bounces = 8
 
-// The curbs are deep, so that the nearest way out of one is always back onto the floor. The carts
-// of bays 1 to 3 are behind the north curb.
+// Each solid goes on far beyond the scene, so that the nearest way out is never through its back.
+// The carts of bays 1 to 3 are behind the north curb.
 const solids = [
   Rect(-100.0, -100.0, 200.0, dock.floor.top),
   Rect(-100.0, -100.0, dock.floor.left, 200.0),
-  Bay.four.cart,
-  Bay.five.cart,
+  Rect { ..Bay.four.cart, bottom: 200.0 },
+  Rect { ..Bay.five.cart, bottom: 200.0 },
 ]
 
 // `normal` is the way that the fish has to move, by `depth`, to be clear.

@@ -97,6 +97,16 @@ test "a fish that's caught in three places at once is freed" {
   expect is_clear_of_solids(fish)
 }
 
+test "a fish that's pressed deep into a cart is freed, and never through the cart's back" {
+  for x in 31..=47 {
+    for heading in 0..360 by 10 {
+      var fish = Body { kilos: 240, middle: vec2(F64(x), 36.0), heading: radians(heading) }
+      _ = bounce_off_solids(edit fish)
+      expect is_clear_of_solids(fish) and dock.floor.has(fish.middle)
+    }
+  }
+}
+
 test "no fish that's flung spinning at the corner of a cart gets any of its skin in" (seed: u64) {
   var rng = random.new(seed)
   for x in [35.0, 43.0, 59.0, 67.0] {

@@ -50,6 +50,12 @@ fn best_spot(game: App, lot: Size, aim: Aim, direction: Vector) -> Vector {
     else panic("the pole can't reach a fish")
 }
 
+pub fn can_reach(game: App, lot: Size) -> Bool {
+  var trial = copy game
+  go_to(edit trial, best_spot(game, lot, game.porter.aim, vec2(1.0, 0.0)))
+  trial.porter.line_up(trial.shift.lots)?.lot == lot
+}
+
 // Judges where a push would end by looking at the glaze, without allowing for collisions.
 fn judge_push(game: App, strength: Strength) -> Body {
   var player = copy game.porter

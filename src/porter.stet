@@ -42,6 +42,8 @@ pub type Porter {
   beats_since_key: Size = repeat_beats + 1,
   is_running: Bool = false,
 }
+  // The porter can't fall in.
+  claim footing.has(@position)
 
 pub fn Porter.new() -> Porter { Porter {} }
 

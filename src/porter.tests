@@ -1,4 +1,5 @@
 import ./body { Body }
+import ./collisions
 import ./glaze
 import ./tuna { Status }
 
@@ -68,6 +69,46 @@ test "a fish on the very corner of the dock can be pushed back in" {
   expect player.line_up([lying(74.0, 38.0)]) is some(push)
     and push.direction.x < 0.0
     and push.direction.y < 0.0
+}
+
+// Tries a hard push from each place that the porter can stand, on dry concrete.
+fn can_be_pushed_into_the_open(fish: Tuna) -> Bool {
+  for x in 4..=75 {
+    for y in 5..=39 {
+      player = Porter { position: vec2(F64(x), F64(y)), strength: 8 }
+      push = player.line_up([fish]) else continue
+      var moved = fish.body.after_push(push.point, push.direction, push.speed)
+      while not moved.is_at_rest() and not dock.is_past_edge(moved.middle) {
+        moved.slide(glaze.dry_friction, 0.01)
+        _ = collisions.bounce_off_solids(edit moved)
+      }
+
+      if moved.is_inside(Rect(6.0, 7.0, 73.0, 37.0)) { return true }
+    }
+  }
+
+  false
+}
+
+test "a fish that's wedged against the curbs or a cart, or on the brink, can be got out" {
+  (x, y) = each(
+    (5.0, 6.0),
+    (74.0, 6.0),
+    (5.0, 38.0),
+    (74.0, 38.0),
+    (33.0, 6.0),
+    (39.0, 36.0),
+    (33.0, 37.0),
+    (45.0, 37.0),
+    (57.0, 37.0),
+    (69.0, 37.0),
+  )
+
+  var fish = lying(x, y)
+  fish.body.kilos = each(body.min_kilos, body.max_kilos)
+  fish.body.heading = F64(each(0..12) * 30).to_radians()
+  _ = collisions.bounce_off_solids(edit fish.body)
+  expect can_be_pushed_into_the_open(fish)
 }
 
 test "the weakest push is a small nudge, even for the lightest fish on the thickest glaze" {
