@@ -48,7 +48,6 @@ pub proof fn heavier_fish_starts_slower(light: Body, heavy: Body, direction: Vec
 
   weight_decides_the_speed(light, direction, speed)
   weight_decides_the_speed(heavy, direction, speed)
-  a_kilo_matters(light.kilos, heavy.kilos, speed)
   spec high = shared_speed(light.kilos, speed)
   spec low = shared_speed(heavy.kilos, speed)
   gap_outlasts_rounding(direction.x, low, high, slow.x, fast.x)
@@ -60,12 +59,6 @@ proof fn gap_outlasts_rounding(x: F64, low: F64, high: F64, slow: F64, fast: F64
   require (slow - x * low).abs() <= 1e-9, (fast - x * high).abs() <= 1e-9
 
   claim if x.abs() >= 0.01 { slow.abs() < fast.abs() }
-}
-
-proof fn a_kilo_matters(light: Kilos, heavy: Kilos, speed: F64) {
-  require light < heavy, 1.0 <= speed <= 100.0
-
-  claim 0.0 <= shared_speed(heavy, speed) <= shared_speed(light, speed) - 0.0005 <= 100.0
 }
 
 // `lever` is how far the line of the push misses the middle, and on which side.

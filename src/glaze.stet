@@ -89,15 +89,12 @@ fn belly(middle: Vector) -> List<Vector> {
   prove if dock.floor.has(middle) { has_nearest } by {
     spec offset = nearest + vec2(0.0, 0.0) - middle
     prove offset.x.abs() <= 1.0 and offset.y.abs() <= 1.0
-    prove offset.length_squared() <= 3.0
   }
 
   for down in -2..3 {
     invariant centers.size <= 5 * (down + 2)
-    invariant if has_nearest and down > 0 { centers.size > 0 }
 
     for across in -2..3 {
-      invariant centers.size <= 5 * (down + 2) + across + 2
       invariant if has_nearest and (down > 0 or (down == 0 and across > 0)) { centers.size > 0 }
 
       center = nearest + vec2(F64(across), F64(down))

@@ -13,13 +13,7 @@ pub proof fn thicker_glaze_never_drags(thick: Glaze, thin: Glaze, middle: Vector
   spec patch = belly(middle)
   spec less = patch.sum(point => friction_tenths[thick.coats_at(point, trail)])
   spec more = patch.sum(point => friction_tenths[thin.coats_at(point, trail)])
-  prove every point in patch {
-    friction_tenths[thick.coats_at(point, trail)] <= friction_tenths[thin.coats_at(point, trail)]
-  }
 
-  prove less <= more
-  prove 0 <= less
-  prove more <= 140 * patch.size
   dividing_keeps_order(less, more, 10 * patch.size)
 }
 
