@@ -24,16 +24,48 @@ end on dry concrete. The whiter the ice, the farther past that the fish will go.
 fish safely, but a hard knock on a cart, a curb or another fish leaves a bruise.
 
 ## What's proved
+**The tally**
 - A fish counts as delivered only if it's neither sliding nor spinning, and every corner of its
   outline is in its own bay. While there's time, such a fish is never left on the dock uncounted.
   Working out the outline is only tested.
+- A fish is in the harbor only if its middle passed the edge, and no such fish stays on the dock.
 - A fish that's delivered or in the harbor stays so for the rest of the morning. No fish changes its
-  number or loses a bruise.
-- The tally counts each delivered fish once, and those delivered, in the harbor and still to go add
-  up to forty. Showing the tally is only tested.
-- Once the time is up, nothing happens to any fish.
+  number or its weight, or loses a bruise. The pole touches one fish, and never bruises it.
+- The tally counts each delivered fish, each bruised fish and each one in the harbor once, and none
+  of those counts ever drops. Those delivered, in the harbor and still to go add up to forty.
+  Showing the tally is only tested.
+- Once the time is up, or the trucks are sent off, nothing happens to any fish until the next morning.
+
+**Slide and spin**
+
+These are about one push, or one step of a hundredth of a second, for places and speeds up to far
+beyond those seen in play. That the steps add up to a whole slide, with its collisions, is only
+tested. So is turning the porter's place, aim and strength into a push.
+- The same push on a fish with the same weight, place, heading and motion does the same thing. Apart
+  from collisions, only those and the glaze beneath it decide its next step.
+- A push at the middle adds no spin. It starts a resting fish along the line of the push, and starts
+  a heavier one slower.
+- A push whose line misses the middle, by a hundredth of a pace or more, spins a resting fish the
+  way that it's struck. How fast it spins, and that a heavier fish spins less, are only tested.
+- More glaze beneath a fish never means more friction. Less friction never leaves it with less speed
+  or, apart from rounding, less spin. Friction never adds to either.
+
+**The floor**
+- Glaze never gets thinner anywhere during a morning.
+- Laying a trail adds a coat, up to eight, to each square that the fish's belly uncovers, and doesn't
+  change the glaze that its own slide feels. Which squares those are, that each step lays its trail,
+  and when a slide begins and ends, are only tested.
+- The porter never steps beyond the rim, a pace outside the floor.
 
 ## What's only tested
-Sliding, spinning, glaze, collisions, bruising, falling into the harbor, the clock, the keys and the
-screen. Tests also play whole mornings: carefully, to show that all forty can be delivered in time,
-and wildly, to show that fish stay out of the curbs and carts and come to rest.
+- Collisions and bruising. No part of a fish's skin is left in a curb or a cart, and a fish that's
+  wedged against one can be pushed out. Fish meet each other as four discs each, so their drawn
+  shapes can overlap a little.
+- The screen. Each heading of the tally shows its own count. The carts and their numbers, the bay
+  lines, the edge, each thickness of glaze and the fish are drawn where they're judged.
+- The catch of eight fish for each buyer, the clock and the keys.
+- Whole mornings: played carefully, to show that all forty can be delivered in time, and wildly, to
+  show that fish stay out of the curbs and carts, and come to rest within reach of the pole.
+
+## What's checked as it runs
+A push is only ever given to a fish that's on the dock.
