@@ -78,6 +78,24 @@ test "a fish goes farther on the trail of an earlier one" {
   expect glazed.lots[0].body.middle.x > dry.lots[0].body.middle.x + 3.5
 }
 
+test "a lane is glazed to its very end, whether that's the harbor or a bay" {
+  (speed, status, last_column) =
+    each((60.0, tuna.Status.sunk, 73), (39.0, tuna.Status.delivered, 64))
+  var morning = shift_with([lying(:three, 44.0, 10.0)])
+  shove(edit morning, 0, east, speed)
+  expect morning.lots[0].status == status
+  for x in 44..=last_column { expect morning.glaze.coats_at(vec2(F64(x), 10.0)) == 1 }
+}
+
+test "a fish that's knocked away by another leaves no holes in its trail" {
+  var morning =
+    shift_with([lying(:one, 40.0 + F64(each(0..4)) / 10.0, 25.0), lying(:one, 52.8, 25.0)])
+  morning.lots[0].body.kilos = 80
+  strike(edit morning, 0, east, 47.0)
+  while morning.lots[1].body.middle.x < 55.0 { morning.step() }
+  expect [50.5, 51.5, 52.5].map(x => morning.glaze.coats_at(vec2(x, 25.5))) == [1, 1, 1]
+}
+
 // Where a lone fish stops if it lays no glaze at all.
 fn stop_with_no_trail(take fish: Body, floor: Glaze) -> Body {
   while not fish.is_at_rest() and not dock.is_past_edge(fish.middle) {
