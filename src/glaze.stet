@@ -38,6 +38,16 @@ pub spec fn is_nowhere_thinner(after: Glaze, before: Glaze) -> Bool {
   every point: Vector { after.coats_at(point) >= before.coats_at(point) }
 }
 
+// Each square that a belly has uncovered has another coat. `to` is none if the fish has left the
+// floor.
+pub spec fn is_glazed_behind(after: Glaze, before: Glaze, from: Vector, to: Vector?) -> Bool {
+  every point in belly(from) {
+    if not (to is some(middle) and is_under_belly(point, middle)) and square_at(point) is not none {
+      after.coats_at(point) >= min(before.coats_at(point) + 1, 8)
+    }
+  }
+}
+
 // The average friction under the belly of a fish whose middle is here.
 pub fn Glaze.friction_under(self, middle: Vector, without: Trail = no_trail) -> F64 {
   patch = belly(middle)
@@ -47,13 +57,7 @@ pub fn Glaze.friction_under(self, middle: Vector, without: Trail = no_trail) -> 
 // Adds a coat to each square that a belly uncovers in a short move, and notes it in `trail`.
 pub fn Glaze.add_trail(edit self, from: Vector, to: Vector, edit trail: Trail) {
   claim is_nowhere_thinner(self, old self)
-
-  // The fish leaves glaze behind it.
-  claim every point in belly(from) {
-    if not is_under_belly(point, to) and square_at(point) is not none {
-      @coats_at(point) >= min((old self).coats_at(point) + 1, 8)
-    }
-  }
+  claim is_glazed_behind(self, old self, from, to)
 
   // The slide that lays it can't feel it.
   claim every point: Vector {

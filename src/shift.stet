@@ -129,6 +129,14 @@ pub fn Shift.step(edit self) {
     every fish in @lots { not (fish.status is :on_dock and rests_in_its_bay(fish)) }
   }
 
+  // A fish glazes the floor that it uncovers, whether it slides, is knocked, sinks or is hauled
+  // off.
+  claim every lot, fish in @lots {
+    if (old @lots)[lot].place() is some(start) and fish.place() != start {
+      glaze.is_glazed_behind(@glaze, old @glaze, start, fish.place())
+    }
+  }
+
   if @steps_left == 0 { return }
   @steps_left -= 1
 

@@ -1,6 +1,6 @@
 // One fish of the catch, and the rules for what becomes of it.
 import ./body { Body }
-import ./dock { Bay }
+import ./dock { Bay, Vector }
 
 // A knock at more than this many paces a second leaves a bruise.
 const bruising_speed = 10.0
@@ -24,6 +24,11 @@ pub spec fn rests_in_its_bay(fish: Tuna) -> Bool {
 // The floor is open to the harbor on its east and south sides.
 pub spec fn has_passed_the_edge(fish: Tuna) -> Bool {
   fish.body.middle.x > dock.floor.right or fish.body.middle.y > dock.floor.bottom
+}
+
+// Where its middle is, for as long as it's on the dock.
+pub fn Tuna.place(self) -> Vector? {
+  if @status is :on_dock { @body.middle } else { none }
 }
 
 // Decides whether a fish on the dock has been delivered, or has tipped into the harbor.
