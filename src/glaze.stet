@@ -55,7 +55,7 @@ pub fn Glaze.friction_under(self, middle: Vector, without: Trail = no_trail) -> 
 }
 
 // Adds a coat to each square that a belly uncovers in a short move, and notes it in `trail`.
-pub fn Glaze.add_trail(edit self, from: Vector, to: Vector, edit trail: Trail) {
+pub fn Glaze.add_trail(edit self, from: Vector, to: Vector?, edit trail: Trail) {
   claim is_nowhere_thinner(self, old self)
   claim is_glazed_behind(self, old self, from, to)
 
@@ -65,7 +65,8 @@ pub fn Glaze.add_trail(edit self, from: Vector, to: Vector, edit trail: Trail) {
   }
 
   for point in belly(from) {
-    if not is_under_belly(point, to) and square_at(point) is some(square) {
+    if not (to is some(middle) and is_under_belly(point, middle))
+        and square_at(point) is some(square) {
       @passes[square] += 1
       trail.passes.get_or_insert(square, 0) += 1
     }

@@ -131,17 +131,16 @@ pub fn Shift.step(edit self) {
 
   // A fish glazes the floor that it uncovers, whether it slides, is knocked, sinks or is hauled
   // off.
-  claim every lot, fish in @lots {
-    if (old @lots)[lot].place() is some(start) and fish.place() != start {
-      glaze.is_glazed_behind(@glaze, old @glaze, start, fish.place())
-    }
+  claim if old @steps_left > 0 {
+    every lot, fish in @lots { has_laid_trail((old @lots)[lot], fish, old @glaze, @glaze) }
   }
 
   if @steps_left == 0 { return }
   @steps_left -= 1
 
+  before = copy @lots
   auction.bring_out_next(edit @lots)
-  for lot, edit fish in @lots { slide(edit fish, edit @trails[lot], edit @glaze) }
+  for lot, edit fish in @lots { slide(edit fish, @trails[lot], @glaze) }
   bounce_off_each_other(edit @lots)
   for edit fish in @lots {
     // The curbs come last, since one fish can press another into them.
@@ -151,6 +150,8 @@ pub fn Shift.step(edit self) {
 
     fish.settle()
   }
+
+  lay_trails(before, @lots, edit @trails, edit @glaze)
 }
 
 // All that the physics may do is move and bruise a fish that's on the dock.
@@ -162,21 +163,39 @@ spec fn is_only_jostled(before: Tuna, after: Tuna) -> Bool {
     and (before.status is :on_dock or identical(after, before))
 }
 
-fn slide(edit fish: Tuna, edit trail: Trail, edit floor: Glaze) {
+fn slide(edit fish: Tuna, trail: Trail, floor: Glaze) {
   claim is_only_jostled(old fish, fish)
-  claim glaze.is_nowhere_thinner(floor, old floor)
 
   // Nothing but the fish's body and the glaze beneath it decides how it moves on.
   claim if fish.status is :on_dock and not (old fish).body.is_at_rest() {
-    friction = (old floor).friction_under(old fish.body.middle, without: old trail)
+    friction = floor.friction_under(old fish.body.middle, without: trail)
     identical(fish.body, (old fish).body.after_slide(friction, 0.01))
   }
 
   if fish.status is not :on_dock or fish.body.is_at_rest() { return }
-  start = fish.body.middle
-  fish.body.slide(floor.friction_under(start, without: trail), step_seconds)
-  floor.add_trail(start, fish.body.middle, edit trail)
-  if fish.body.is_at_rest() { trail = no_trail }
+  fish.body.slide(floor.friction_under(fish.body.middle, without: trail), step_seconds)
+}
+
+spec fn has_laid_trail(before: Tuna, after: Tuna, old_floor: Glaze, floor: Glaze) -> Bool {
+  if before.place() is some(start) and after.place() != start {
+    glaze.is_glazed_behind(floor, old_floor, start, after.place())
+  }
+}
+
+fn lay_trails(before: [Tuna], after: [Tuna], edit trails: [Trail], edit floor: Glaze) {
+  require before.size == after.size, trails.size == after.size
+
+  claim glaze.is_nowhere_thinner(floor, old floor)
+  claim every lot, fish in after { has_laid_trail(before[lot], fish, old floor, floor) }
+
+  for lot, fish in after {
+    invariant glaze.is_nowhere_thinner(floor, old floor)
+    invariant every done in 0..lot { has_laid_trail(before[done], after[done], old floor, floor) }
+
+    start = before[lot].place() else continue
+    if fish.place() != start { floor.add_trail(start, fish.place(), edit trails[lot]) }
+    if fish.body.is_at_rest() { trails[lot] = no_trail }
+  }
 }
 
 fn bounce_off_each_other(edit lots: [Tuna]) {
