@@ -169,6 +169,25 @@ test "a hard crash bruises both fish" {
   expect morning.lots[0].is_bruised and morning.lots[1].is_bruised and morning.tally().bruised == 2
 }
 
+// Shoots a fish past one that lies the opposite way, `offset` paces to the side.
+fn shot_past(degrees: F64, offset: F64) -> Shift {
+  heading = degrees.to_radians()
+  var morning =
+    shift_with([lying(:one, 35.0, 22.0, heading), lying(:one, 45.0, 22.0 + offset, heading + pi)])
+  shove(edit morning, 0, east, 47.0)
+  morning
+}
+
+test "two fish whose heads just miss each other aren't bruised" {
+  morning = shot_past(34.0, 6.05)  // Each head reaches 2.97 paces to the side.
+  expect morning.tally().bruised == 0 and morning.lots[1].body.middle.x == 45.0
+}
+
+test "two fish whose tail fins cross knock each other" {
+  morning = shot_past(-35.0, 6.9)  // Each fin reaches 4.05 paces to the side.
+  expect morning.tally().bruised == 2 and morning.lots[1].body.middle.x > 45.0
+}
+
 test "a bruised fish that falls into the harbor is listed under both headings" {
   var morning = shift_with([Tuna { ..lying(:one, 65.0, 22.0), is_bruised: true }])
   shove(edit morning, 0, east, 40.0)
