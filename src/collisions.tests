@@ -1,6 +1,6 @@
 import random
 import ./body { Kilos }
-import ./overlaps { is_clear_of_solids }
+import ./overlaps { gap_between, is_clear_of_solids }
 
 type Degrees = Int where 0 <= it < 360
 type Speed = Int where 1 <= it <= 50
@@ -147,4 +147,21 @@ test "two fish keep their momentum, lose energy and part" (
   }
 
   expect not are_touching(a, b)
+}
+
+test "two fish meet when their drawn skins do, and no sooner" (
+  kilos: Kilos,
+  other_kilos: Kilos,
+  seed: u64,
+) {
+  var rng = random.new(seed)
+  middle = vec2(-11.2, rng.float() * 16.0 - 8.0)
+  var a = Body { kilos, middle, heading: radians(rng.below(360)), velocity: vec2(5.0, 0.0) }
+  var b = Body { kilos: other_kilos, middle: vec2(0.0, 0.0), heading: radians(rng.below(360)) }
+  while a.middle.x < 11.2 and b.middle == vec2(0.0, 0.0) {
+    a.slide(0.0, 0.01)
+    gap = gap_between(a, b)
+    _ = bounce_apart(edit a, edit b)
+    expect if b.middle == vec2(0.0, 0.0) { gap >= 0.0 } else { gap <= 0.05 }  // one step's travel
+  }
 }

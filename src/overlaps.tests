@@ -1,8 +1,8 @@
-// Tells whether any of a fish is in a curb or a cart. It goes by the shape that's drawn, and shares
-// nothing with the code that bounces fish.
+// Tells whether any of a fish is in a curb, a cart or another fish. It goes by the shape that's
+// drawn, and shares nothing with the code that bounces fish.
 import vectors { vec2 }
 import ./body { Body }
-import ./dock { Bay, Rect }
+import ./dock { Bay, Rect, Vector }
 
 const samples_per_side = 80
 
@@ -26,4 +26,23 @@ fn overlaps(fish: Body, cart: Rect) -> Bool {
   }
 
   false
+}
+
+// The least room between a corner of one fish and the skin of the other. It's negative if that
+// corner is inside.
+pub fn gap_between(a: Body, b: Body) -> F64 {
+  gaps = a.outline().map(corner => gap_to(b, corner)) + b.outline().map(corner => gap_to(a, corner))
+  gaps.min() else panic("a fish has corners")
+}
+
+fn gap_to(fish: Body, point: Vector) -> F64 {
+  outline = fish.outline()
+  var least = F64.infinity()
+  for index, from in outline {
+    stretch = outline[(index + 1) % outline.size] - from
+    share = ((point - from).dot(stretch) / stretch.length_squared()).clamp(0.0, 1.0)
+    least = min(least, (from + stretch * share - point).length())
+  }
+
+  if fish.place_over(point) is none { least } else { -least }
 }
