@@ -59,13 +59,12 @@ tested. So is turning the porter's place, aim and strength into a push.
 
 ## What's only tested
 - Collisions and bruising. No part of a fish's skin is left in a curb or a cart, and a fish that's
-  wedged against one can be pushed out. Fish meet each other as four discs each, so their drawn
-  shapes can overlap a little.
+  wedged against one can be pushed out. Two fish meet just when their drawn skins do.
 - The screen. Each heading of the tally shows its own count. The carts and their numbers, the bay
   lines, the edge, each thickness of glaze and the fish are drawn where they're judged.
 - The catch of eight fish for each buyer, the clock and the keys.
 - Whole mornings: played carefully, to show that all forty can be delivered in time, and wildly, to
-  show that fish stay out of the curbs and carts, and come to rest within reach of the pole.
+  show that fish stay out of the curbs and carts, and come to rest apart, in reach of the pole.
 
 ## What's checked as it runs
 A push is only ever given to a fish that's on the dock.

@@ -1,6 +1,6 @@
 // Whole mornings, played with only the moves that a player has.
 import random
-import ./overlaps { is_clear_of_solids }
+import ./overlaps { gap_between, is_clear_of_solids }
 import ./players { Whim, act_on, can_reach, play_carefully, started, wait }
 import ./dock
 
@@ -34,13 +34,18 @@ fn check_wild_play(seed: u64, whims: [Whim]) {
   wait(edit game, 30 * beats_per_second)
   expect game.shift.lots.all(fish => fish.status is not :on_dock or fish.body.is_at_rest())
 
+  resting = game.shift.lots.filter(fish => fish.status is :on_dock)
+  for index, fish in resting {
+    expect resting[..index].all(other => gap_between(fish.body, other.body) >= 0.0)
+  }
+
   // However they've piled up, the porter can get the pole to each one.
   for lot, fish in game.shift.lots {
     if fish.status is :on_dock { expect can_reach(game, lot) }
   }
 }
 
-test "in wild play, fish stay out of the curbs and carts, and come to rest" (
+test "in wild play, fish stay out of the curbs and carts, and come to rest apart" (
   seed: u64,
   whims: [Whim; 20],
 ) {

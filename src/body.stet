@@ -30,10 +30,16 @@ const ribs = [
   Rib { along: 0.5, half_width: 0.04 },
 ]
 
+// The one rib at which the skin bends inward.
+const waist = 1
+
 // The weight that's behind the pole, with the porter's boots dug in.
 const pole_kilos = 250.0
 
 pub fn Body.length(self) -> F64 { 7.5 + F64(@kilos) / 80.0 }
+
+// No part of the fish is farther than this from its middle. The tips of the tail come closest.
+pub fn Body.reach(self) -> F64 { 0.53 * @length() }
 
 fn Body.forward(self) -> Vector { vec2(@heading.cos(), @heading.sin()) }
 
@@ -42,10 +48,17 @@ pub fn Body.spine(self, along: F64) -> Vector { @middle + @forward() * (along * 
 
 // The corners of the fish's shape, in order around it. The `perpendicular` of the way from each to
 // the next points out of the fish.
-pub fn Body.outline(self) -> List<Vector> {
+pub fn Body.outline(self) -> List<Vector> { @outline_over(ribs) }
+
+// The outlines of the tail fin and the trunk, which meet at the waist. Each is convex.
+pub fn Body.parts(self) -> [List<Vector>; 2] {
+  [@outline_over(ribs[..waist + 1]), @outline_over(ribs[waist..])]
+}
+
+fn Body.outline_over(self, span: [Rib]) -> List<Vector> {
   across = @forward().perpendicular() * @length()
-  ribs.map(rib => @spine(rib.along) + across * rib.half_width)
-    + ribs.reversed().map(rib => @spine(rib.along) - across * rib.half_width)
+  span.map(rib => @spine(rib.along) + across * rib.half_width)
+    + span.reversed().map(rib => @spine(rib.along) - across * rib.half_width)
 }
 
 // Returns the place on the fish that covers `point`, if any, in fractions of its length. Its x is
@@ -61,15 +74,6 @@ pub fn Body.place_over(self, point: Vector) -> Vector? {
   }
 
   none
-}
-
-pub data Disc { center: Vector, radius: F64 }
-
-// Discs that roughly fill the fish, for telling when two fish touch.
-pub fn Body.discs(self) -> List<Disc> {
-  [(-0.38, 0.13), (-0.14, 0.16), (0.1, 0.2), (0.34, 0.16)].map(((along, radius)) => {
-    Disc { center: @spine(along), radius: radius * @length() }
-  })
 }
 
 pub fn Body.is_inside(self, area: Rect) -> Bool { @outline().all(corner => area.has(corner)) }

@@ -109,28 +109,42 @@ fn way_off_corner(solid: Rect, from: Vector, to: Vector) -> Contact? {
   deepest = try corners.max_by(corner => corner.dot(normal))
   depth = (deepest - from).dot(normal)
   if depth < 0.0 or corners.all(corner => (corner - from).dot(normal) > 0.0) { return none }
-
-  share = (deepest - from).dot(stretch) / stretch.length_squared()
-  Contact { point: from.mix(to, share.clamp(0.0, 1.0)), normal, depth }
+  Contact { point: nearest_between(from, to, deepest), normal, depth }
 }
 
 // The deepest overlap of two fish, as it's felt by `a`.
 fn contact_between(a: Body, b: Body) -> Contact? {
-  if (a.middle - b.middle).length() > a.length() + b.length() { return none }
+  if (a.middle - b.middle).length() > a.reach() + b.reach() { return none }
 
-  others = b.discs()
-  var contacts = List<Contact>()
-  for disc in a.discs() {
-    for other in others {
-      gap = disc.center - other.center
-      depth = disc.radius + other.radius - gap.length()
-      if depth <= 0.0 { continue }
+  others = b.parts()
+  contacts = a.parts().flat_map(shape => others.filter_map(other => overlap(shape, other)))
+  contacts.max_by(contact => contact.depth)
+}
 
-      // Discs with the same center can part in any direction.
-      normal = gap.normalize() else vec2(0.0, 1.0)
-      contacts.push(Contact { point: other.center + normal * other.radius, normal, depth })
-    }
+// The shortest move that takes one convex shape clear of another.
+fn overlap(shape: [Vector], other: [Vector]) -> Contact? {
+  ours = try way_through_skin(shape, other)
+  theirs = try way_through_skin(other, shape)
+  if ours.depth <= theirs.depth { ours } else { Contact { ..theirs, normal: -theirs.normal } }
+}
+
+// The shortest move that takes all the corners out through one stretch of a convex skin. It's none
+// if they're all outside one already.
+fn way_through_skin(corners: [Vector], skin: [Vector]) -> Contact? {
+  var ways = List<Contact>()
+  for index, from in skin {
+    to = skin[(index + 1) % skin.size]
+    normal = (to - from).perpendicular() / (to - from).length()
+    deepest = try corners.min_by(corner => corner.dot(normal))
+    depth = (from - deepest).dot(normal)
+    if depth <= 0.0 { return none }
+    ways.push(Contact { point: nearest_between(from, to, deepest), normal, depth })
   }
 
-  contacts.max_by(contact => contact.depth)
+  ways.min_by(way => way.depth)
+}
+
+fn nearest_between(from: Vector, to: Vector, point: Vector) -> Vector {
+  share = (point - from).dot(to - from) / (to - from).length_squared()
+  from.mix(to, share.clamp(0.0, 1.0))
 }

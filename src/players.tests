@@ -70,6 +70,14 @@ fn judge_push(game: App, strength: Strength) -> Body {
   fish
 }
 
+// Unlike `judge_push`, this allows for whatever is in the way.
+fn would_sink_a_fish(game: App) -> Bool {
+  var trial = copy game
+  trial.push()
+  wait_for_calm(edit trial)
+  trial.shift.tally().sunk > game.shift.tally().sunk
+}
+
 // From 0 for a fish that lies along its bay to 1 for one that lies across it.
 fn skew(fish: Body, bay: Bay) -> F64 {
   if bay is :one | :two { fish.heading.cos().abs() } else { fish.heading.sin().abs() }
@@ -100,6 +108,7 @@ fn work_on(edit game: App, lot: Size) {
     }
   }) else panic("there are nine strengths")
 
+  while game.porter.strength > 1 and would_sink_a_fish(game) { game.porter.strength -= 1 }
   game.push()
   wait_for_calm(edit game)
 }
