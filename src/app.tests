@@ -18,6 +18,13 @@ test "the same moves on the same catch always do the same thing" {
   expect first.shift == second.shift
 }
 
+test "a fish that's spun off its mark doesn't have the next one set down in its sweep" {
+  var game = started(1)
+  act_on(edit game, Whim { fish: 2, east: -2, south: -4, aim: :tail, strength: 9, beats: 0 })
+  wait(edit game, 5 * beats_per_second)
+  expect game.shift.lots[3].status is :on_dock and not game.shift.lots[3].is_bruised
+}
+
 fn check_wild_play(seed: u64, whims: [Whim]) {
   var game = started(seed)
   for whim in whims {
