@@ -25,7 +25,8 @@
 ## Other rules
 - Each of the five buyers has eight fish. Their order and weights, from 80 to 240 kg, are new each
   morning. Nothing else is left to chance.
-- Fish come out on three marks at the west end. A mark gets its next fish once the last is well clear.
+- Fish come out on three marks at the west end. A mark gets its next fish once the last is well clear,
+  and no fish is moving at the west end or toward it.
 - A delivered fish leaves the floor at once. One in the wrong bay stays there, with no penalty.
 - A fish falls into the harbor when its middle passes the edge, and it can't be got back.
 - A fish is tallied as bruised once, however often it's knocked. The pole never bruises.

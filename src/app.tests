@@ -22,6 +22,12 @@ test "a fish that's spun off its mark doesn't have the next one set down in its 
   var game = started(1)
   act_on(edit game, Whim { fish: 2, east: -2, south: -4, aim: :tail, strength: 9, beats: 0 })
   wait(edit game, 5 * beats_per_second)
+  expect game.shift.tally().bruised == 0
+
+  // It stops with one end over the mark, so the next comes out once it has been shoved on.
+  expect game.shift.lots[2].body.outline().any(corner => corner.y < 32.0)
+  act_on(edit game, Whim { fish: 2, east: -4, south: 1, aim: :middle, strength: 9, beats: 0 })
+  wait(edit game, 5 * beats_per_second)
   expect game.shift.lots[3].status is :on_dock and not game.shift.lots[3].is_bruised
 }
 

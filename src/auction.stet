@@ -48,6 +48,14 @@ fn has_room(lots: [Tuna], newcomer: Body) -> Bool {
   apron = Rect(dock.floor.left, mark.y - 4.5, mark.x + 14.0, mark.y + 4.5)
   not lots.any(fish => {
     fish.status is :on_dock
-      and (apron.has(fish.body.middle) or collisions.are_touching(fish.body, newcomer))
+      and (apron.has(fish.body.middle)
+        or collisions.are_touching(fish.body, newcomer)
+        or may_sweep(fish.body, apron))
   })
+}
+
+// With its tail swinging and the curbs to turn it, a moving fish could get anywhere in the west
+// end.
+fn may_sweep(fish: Body, apron: Rect) -> Bool {
+  not fish.is_at_rest() and (fish.middle.x <= apron.right or fish.velocity.x < 0.0)
 }
