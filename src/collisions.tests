@@ -35,6 +35,16 @@ test "a fish in the open isn't disturbed" {
   expect fish == start
 }
 
+test "a tail that swings over the water, past the end of a curb, hits nothing" {
+  start = each(
+    Body { kilos: 200, middle: vec2(73.9, 9.0), heading: radians(140), spin: -4.0 },
+    Body { kilos: 200, middle: vec2(8.0, 37.9), heading: radians(310), spin: 4.0 },
+  )
+
+  var fish = copy start
+  expect bounce_off_solids(edit fish) == 0.0 and fish == start
+}
+
 // Shoots a fish over thick glaze, from near a bay or else from the corner of the curbs.
 fn check_shot(kilos: Kilos, heading: Degrees, course: Degrees, speed: Speed, bay: Bay?) {
   middle = if bay is some(near) {
