@@ -1,4 +1,6 @@
+import random
 import extra/tui
+import ./collisions
 import ./players
 
 fn opening() -> Shift {
@@ -126,6 +128,41 @@ test "the concrete ends at the curbs and the edge, and no water is drawn where a
       expect not surroundings.any(ink => pixel.shows(ink))
     } else {
       expect not pixel.shows(:concrete)
+    }
+  }
+}
+
+// The striped rim is only paint, except where it caps the end of a curb.
+fn looks_solid(point: Vector, ice: Glaze) -> Bool {
+  is_behind_a_curb = point.x <= floor.left or point.y <= floor.top
+  Bay.all.any(bay => bay.cart.has(point))
+    or (is_behind_a_curb and ground_ink(point, ice, 0) is not :water | :wave)
+}
+
+fn points_on_skin(fish: Body) -> List<Vector> {
+  outline = fish.outline()
+  List.filled_by(outline.size * 100, index => {
+    side = index / 100
+    outline[side].mix(outline[(side + 1) % outline.size], F64(index % 100) / 100.0)
+  })
+}
+
+test "wherever a fish lies, it's only knocked by what's drawn there" (
+  kilos: body.Kilos,
+  seed: u64,
+) {
+  var rng = random.new(seed)
+  (ice, heading) = (Glaze.new(), F64(rng.below(360)).to_radians())
+  for x in 5..74 by 2 {
+    for y in 7..38 by 2 {
+      fish = Body { kilos, middle: vec2(F64(x) + rng.float(), F64(y) + rng.float()), heading }
+      var bounced = copy fish
+      _ = collisions.bounce_off_solids(edit bounced)
+
+      // A lighter graze could fall between two of the points.
+      if (bounced.middle - fish.middle).length() > 0.05 {
+        expect points_on_skin(fish).any(point => looks_solid(point, ice))
+      }
     }
   }
 }
