@@ -15,10 +15,10 @@ const clearance = 0.01
 const max_bounces = 8
 
 // Each solid goes on far beyond the scene, so that the nearest way out is never through its back.
-// The carts of bays 1 to 3 are behind the north curb.
+// The curbs end at the water, and the carts of bays 1 to 3 are behind the north one.
 const solids = [
-  Rect(-100.0, -100.0, 200.0, dock.floor.top),
-  Rect(-100.0, -100.0, dock.floor.left, 200.0),
+  Rect(-100.0, -100.0, dock.quay.right, dock.floor.top),
+  Rect(-100.0, -100.0, dock.floor.left, dock.quay.bottom),
   Rect { ..Bay.four.cart, bottom: 200.0 },
   Rect { ..Bay.five.cart, bottom: 200.0 },
 ]

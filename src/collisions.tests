@@ -131,6 +131,19 @@ test "no fish that's flung spinning at the corner of a cart gets any of its skin
   }
 }
 
+test "nor does one that's flung spinning past the end of a curb" (seed: u64) {
+  var rng = random.new(seed)
+  for (middle, least_course) in [(vec2(68.0, 12.0), 290), (vec2(11.0, 32.0), 100)] {
+    check_slide(Body {
+      kilos: rng.between(body.min_kilos, body.max_kilos),
+      middle,
+      heading: radians(rng.below(360)),
+      velocity: unit(least_course + rng.below(60)) * F64(rng.between(7, 60)),
+      spin: rng.float() * 24.0 - 12.0,
+    })
+  }
+}
+
 test "two fish keep their momentum, lose energy and part" (
   kilos: Kilos,
   other_kilos: Kilos,

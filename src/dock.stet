@@ -32,6 +32,9 @@ pub const height = 42
 // Where fish slide. It has curbs to the north and west, and open water to the east and south.
 pub const floor = Rect(5.0, 6.0, 74.0, 38.0)
 
+// The floor and the rim around it, which is a pace wide. The water starts beyond that.
+pub const quay = Rect(floor.left - 1.0, floor.top - 1.0, floor.right + 1.0, floor.bottom + 1.0)
+
 // Each buyer has a bay painted on the floor, and a cart just behind it.
 pub table Bay | number: Int | area: Rect                   | cart: Rect {
   one         | 1           | Rect(29.0, 6.0, 37.0, 20.0)  | Rect(29.0, 2.0, 37.0, 6.0)

@@ -6,16 +6,18 @@ import ./dock { Bay, Rect, Vector }
 
 const samples_per_side = 80
 
+// These end where the water starts.
+const curbs = [Rect(0.0, 0.0, 75.0, 6.0), Rect(0.0, 0.0, 5.0, 39.0)]
+
 pub fn is_clear_of_solids(fish: Body) -> Bool {
-  fish.outline().all(corner => corner.x >= 5.0 and corner.y >= 6.0)
-    and not Bay.all.any(bay => overlaps(fish, bay.cart))
+  not curbs.any(curb => overlaps(fish, curb)) and not Bay.all.any(bay => overlaps(fish, bay.cart))
 }
 
-fn overlaps(fish: Body, cart: Rect) -> Bool {
-  Rect { left, top, right, bottom } = cart
+fn overlaps(fish: Body, solid: Rect) -> Bool {
+  Rect { left, top, right, bottom } = solid
   nearest = fish.middle.max(vec2(left, top)).min(vec2(right, bottom))
   if (nearest - fish.middle).length() > 6.0 { return false }  // No fish reaches that far.
-  if fish.outline().any(corner => cart.has(corner)) { return true }
+  if fish.outline().any(corner => solid.has(corner)) { return true }
 
   corners = [vec2(left, top), vec2(right, top), vec2(right, bottom), vec2(left, bottom)]
   for side, start in corners {

@@ -27,8 +27,7 @@ const pole_length = 10.0
 const pole_speeds = [4.0, 8.0, 12.0, 17.0, 22.0, 28.0, 34.0, 40.0, 47.0]
 
 // The porter can stand on the rim around the floor, and so can get behind any fish.
-const footing =
-  Rect(dock.floor.left - 1.0, dock.floor.top - 1.0, dock.floor.right + 1.0, dock.floor.bottom + 1.0)
+const footing = dock.quay
 
 // A terminal doesn't report that a key is held, so one that repeats within this many beats is
 // taken to be.

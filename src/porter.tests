@@ -104,10 +104,21 @@ test "a fish that's wedged against the curbs or a cart, or on the brink, can be 
     (69.0, 37.0),
   )
 
-  var fish = lying(x, y)
+  // A fish that's put in the very end of a curb would be set free over the water. So it's laid
+  // against that curb farther back, and then moved along it.
+  back = if (x, y) == (74.0, 6.0) {
+    vec2(20.0, 0.0)
+  } else if (x, y) == (5.0, 38.0) {
+    vec2(0.0, 20.0)
+  } else {
+    vec2(0.0, 0.0)
+  }
+
+  var fish = lying(x - back.x, y - back.y)
   fish.body.kilos = each(body.min_kilos, body.max_kilos)
   fish.body.heading = F64(each(0..12) * 30).to_radians()
   _ = collisions.bounce_off_solids(edit fish.body)
+  fish.body.middle += back
   expect can_be_pushed_into_the_open(fish)
 }
 

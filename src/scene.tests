@@ -132,10 +132,11 @@ test "the concrete ends at the curbs and the edge, and no water is drawn where a
   }
 }
 
-// The striped rim is only paint, except where it caps the end of a curb.
+// The striped rim is only paint, except where it caps the end of a curb. The south carts run off
+// the picture.
 fn looks_solid(point: Vector, ice: Glaze) -> Bool {
   is_behind_a_curb = point.x <= floor.left or point.y <= floor.top
-  Bay.all.any(bay => bay.cart.has(point))
+  Bay.all.any(bay => bay.cart.has(vec2(point.x, min(point.y, whole_scene.bottom))))
     or (is_behind_a_curb and ground_ink(point, ice, 0) is not :water | :wave)
 }
 
