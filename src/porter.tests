@@ -55,6 +55,13 @@ test "the aim switches to the tail and back" {
   expect player.line_up([lying(16.0, 22.0)])?.point == vec2(16.0, 22.0)
 }
 
+test "a porter who stands beside a tail spins that fish, and not one whose middle is nearer" {
+  // The first fish's tail is two paces off. The second's is farther, or out of reach.
+  lots = [lying(36.0, 23.0), each(lying(28.0, 17.5), lying(23.95, 22.0))]
+  player = Porter { position: vec2(30.0, 22.0), aim: :tail }
+  expect player.line_up(lots)?.point == vec2(32.0, 23.0)
+}
+
 test "there's no push with no fish, one out of reach, or one underfoot" {
   expect Porter.new().line_up([]) is none
   expect Porter.new().line_up([lying(18.0, 22.0)]) is not none
