@@ -1,3 +1,4 @@
+import random
 import ./body { Body }
 import ./collisions
 import ./glaze
@@ -60,6 +61,27 @@ test "a porter who stands beside a tail spins that fish, and not one whose middl
   lots = [lying(36.0, 23.0), each(lying(28.0, 17.5), lying(23.95, 22.0))]
   player = Porter { position: vec2(30.0, 22.0), aim: :tail }
   expect player.line_up(lots)?.point == vec2(32.0, 23.0)
+}
+
+test "in any crowd, the pole goes to the nearest middle or tail that it can reach" (
+  aim: Aim,
+  seed: u64,
+) {
+  var rng = random.new(seed)
+  player = Porter { position: vec2(30.0, 22.0), aim }
+  lots = List.filled_by(4, _ => {
+    var fish = lying(18.0 + rng.float() * 24.0, 10.0 + rng.float() * 24.0)
+    fish.body.heading = F64(rng.below(360)).to_radians()
+    fish
+  })
+
+  push = player.line_up(lots)
+  for fish in lots {
+    distance = (fish.body.spine(aim.along) - player.position).length()
+    if distance <= 10.0 {
+      expect push is some(chosen) and (chosen.point - player.position).length() <= distance
+    }
+  }
 }
 
 test "there's no push with no fish, one out of reach, or one underfoot" {
