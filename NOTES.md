@@ -33,6 +33,7 @@
 - Each pass adds a coat of glaze, up to eight, where a push goes about five times as far. Glaze never
   melts, and doesn't speed up the slide that lays it, even on a rebound. A slide lasts until the
   fish stops or the pole strikes it again.
+- The pole goes to the nearest middle or the nearest tail, so Tab can move it to another fish.
 - A moving fish can be pushed, to steer or stop it.
 - The porter steps over fish, and can't fall in.
 - The trucks leave early once no fish is left. A fish that's still moving when they leave doesn't count.

@@ -28,10 +28,10 @@ fn go_to(edit game: App, spot: Vector) {
   }
 }
 
-fn is_nearest(game: App, lot: Size, spot: Vector) -> Bool {
-  distance = (game.shift.lots[lot].body.middle - spot).length()
+fn is_nearest(game: App, lot: Size, aim: Aim, spot: Vector) -> Bool {
+  distance = (game.shift.lots[lot].body.spine(aim.along) - spot).length()
   game.shift.lots.count(
-    fish => fish.status is :on_dock and (fish.body.middle - spot).length() <= distance
+    fish => fish.status is :on_dock and (fish.body.spine(aim.along) - spot).length() <= distance
   ) == 1
 }
 
@@ -42,7 +42,9 @@ fn best_spot(game: App, lot: Size, aim: Aim, direction: Vector) -> Vector {
   for x in 4..=75 {
     for y in 5..=39 {
       spot = vec2(F64(x), F64(y))
-      if 0.5 < (point - spot).length() < 9.0 and is_nearest(game, lot, spot) { spots.push(spot) }
+      if 0.5 < (point - spot).length() < 9.0 and is_nearest(game, lot, aim, spot) {
+        spots.push(spot)
+      }
     }
   }
 

@@ -69,8 +69,8 @@ pub fn Porter.switch_aim(edit self) {
   @aim = if @aim is :middle { :tail } else { :middle }
 }
 
-// The push that the porter would give now: on the nearest fish, straight away from where they
-// stand. There's none if that fish is out of reach, or they're standing on the very spot.
+// The push that the porter would give now: on the nearest middle or tail, as they aim, and straight
+// away from them. There's none if that's out of reach, or they're standing on the very spot.
 pub fn Porter.line_up(self, lots: [Tuna]) -> Push? {
   claim if result is some(push) { push.lot < lots.size and lots[push.lot].status is :on_dock }
 
@@ -86,7 +86,7 @@ fn Porter.nearest(self, lots: [Tuna]) -> Size? {
 
   var nearest: Size? = none, least = F64.infinity()
   for lot, fish in lots {
-    distance = (fish.body.middle - @position).length()
+    distance = (fish.body.spine(@aim.along) - @position).length()
     if fish.status is :on_dock and distance < least { (nearest, least) = (lot, distance) }
   }
 
