@@ -1,4 +1,5 @@
 // The whole game, and what the player can do to it. It knows nothing of the terminal.
+import ./glaze
 import ./news { Event }
 import ./porter { Porter }
 import ./shift { Shift }
@@ -19,6 +20,14 @@ pub type App {
   pub readonly recent: List<Event> = [],  // oldest first
   seed: u64,
 }
+  // Until the trucks leave, nothing that the player does takes back a delivery or any glaze.
+  claim every method {
+    if old @phase is not :finished {
+      shift.is_fair_change(old @shift.lots, @shift.lots)
+        and glaze.is_nowhere_thinner(@shift.glaze, old @shift.glaze)
+    }
+  }
+
   // The final tally stands until the next morning, even if the trucks were sent off early.
   claim every method except [start_work] {
     if old @phase is :finished { @phase is :finished and identical(@shift, old @shift) }
@@ -40,6 +49,11 @@ pub fn App.send_trucks_off(edit self) { @phase = :finished }
 
 pub fn App.beat(edit self) {
   claim if old @phase is not :working { identical(self, old self) }
+
+  // The trucks leave by themselves just when the time is up, or no fish is left.
+  claim if old @phase is :working {
+    (@phase is :finished) == (@shift.steps_left == 0 or @shift.tally().to_go == 0)
+  }
 
   if @phase is not :working { return }
   @porter.beat()

@@ -17,6 +17,17 @@ pub proof fn thicker_glaze_never_drags(thick: Glaze, thin: Glaze, middle: Vector
   dividing_keeps_order(less, more, 10 * patch.size)
 }
 
+// The laws in body_laws.stet ask for a friction in this range.
+pub proof fn friction_is_ordinary(floor: Glaze, middle: Vector, trail: Trail) {
+  require dock.floor.has(middle)
+
+  claim 1.0 <= floor.friction_under(middle, trail) <= 20.0
+
+  spec patch = belly(middle)
+  spec total = patch.sum(point => friction_tenths[floor.coats_at(point, trail)])
+  prove 20 * patch.size <= total <= 150 * patch.size
+}
+
 proof fn dividing_keeps_order(less: Int, more: Int, divisor: Int) {
   require 0 <= less <= more <= 3500, 1 <= divisor <= 250
 

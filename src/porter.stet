@@ -42,7 +42,7 @@ pub type Porter {
   is_running: Bool = false,
 }
   // The porter can't fall in.
-  claim footing.has(@position)
+  claim 4.0 <= @position.x <= 75.0 and 5.0 <= @position.y <= 39.0
 
 pub fn Porter.new() -> Porter { Porter {} }
 

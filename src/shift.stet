@@ -42,7 +42,7 @@ pub type Shift {
 
 // No fish changes its number or its weight, loses a bruise or goes back into the hall, and one
 // that's delivered or sunk stays as it is.
-spec fn is_fair_change(before: [Tuna], after: [Tuna]) -> Bool {
+pub spec fn is_fair_change(before: [Tuna], after: [Tuna]) -> Bool {
   after.size == before.size and every lot in 0..before.size {
     after[lot].bay == before[lot].bay
       and after[lot].body.kilos == before[lot].body.kilos
