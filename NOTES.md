@@ -10,6 +10,11 @@
 - **Should a fish that rebounds feel the glaze that it has just laid?** The spec says that the glaze
   beneath a fish decides its slide, but also that trails are lanes for later fish. Here it doesn't
   feel it until its next slide, though the trail is drawn at once.
+- **Should the gray shape allow for curbs, carts and other fish?** Here it's drawn through them, so
+  it's no guide to a push that a cart is meant to stop. It could bounce, which would be easier to play.
+- **Should two quick taps be two paces?** A terminal can't tell them from a held key. Here a second
+  tap within about a seventh of a second starts a run, and the two go four paces. Waiting for a
+  third would make lining up surer, and running slower to start.
 
 ## Rules that must always hold
 1. A delivery counts only when my whole fish is at rest in the bay with its number, and then it
@@ -27,7 +32,8 @@
   morning. Nothing else is left to chance.
 - Fish come out on three marks at the west end. A mark gets its next fish once the last is well clear,
   and no fish is moving at the west end or toward it.
-- A delivered fish leaves the floor at once. One in the wrong bay stays there, with no penalty.
+- A delivered fish leaves the floor at once, with a coat of glaze where it lay. One in the wrong bay
+  stays there, with no penalty.
 - A fish falls into the harbor when its middle passes the edge, and it can't be got back.
 - A fish is tallied as bruised once, however often it's knocked. The pole never bruises.
 - Each pass adds a coat of glaze, up to eight, where a push goes about five times as far. Glaze never

@@ -13,15 +13,16 @@ NO_COLOR set, it draws in plain characters.
 | Key | What it does |
 |-|-|
 | Arrows or WASD | Tap to step, or hold to run |
-| Space | Push the nearest fish, straight away from you |
+| Space | Push the nearest middle or tail, straight away from you |
 | Tab | Aim at its middle to slide it, or at its tail to spin it |
 | 1 to 9 | Choose how hard to push |
 | P, Q or Esc | Pause. Then Enter resumes, T sends the trucks off early, and Q quits |
 
 A fish counts when all of it comes to rest in the bay with its number. It only fits lengthwise, so
 for bays 1 and 2, stand beside the tail and spin it first. The gray shape shows where a push would
-end on dry concrete. The whiter the ice, the farther past that the fish will go. A cart stops a slow
-fish safely, but a hard knock on a cart, a curb or another fish leaves a bruise.
+end on dry concrete, with nothing in its way. The whiter the ice, the farther past that the fish
+will go. A cart stops a slow fish safely, but a hard knock on a cart, a curb or another fish leaves
+a bruise.
 
 ## What's proved
 **The tally**
@@ -34,6 +35,7 @@ fish safely, but a hard knock on a cart, a curb or another fish leaves a bruise.
 - The tally counts each delivered fish, each bruised fish and each one in the harbor once, and none
   of those counts ever drops. Those delivered, in the harbor and still to go add up to forty.
   Showing the tally is only tested.
+- The trucks leave by themselves just when the clock runs out, or no fish is left.
 - Once the time is up, or the trucks are sent off, nothing happens to any fish until the next morning.
 
 **Slide and spin**
@@ -41,27 +43,32 @@ fish safely, but a hard knock on a cart, a curb or another fish leaves a bruise.
 These are about one push, or one step of a hundredth of a second, for places and speeds up to far
 beyond those seen in play. That the steps add up to a whole slide, with its collisions, is only
 tested. So is turning the porter's place, aim and strength into a push.
-- The same push on a fish with the same weight, place, heading and motion does the same thing. Apart
-  from collisions, only those and the glaze beneath it decide its next step.
+- The same push on a fish with the same weight, place, heading and motion does the same thing. Only
+  those and the glaze beneath it decide how it slides on. That each step slides it once, and that
+  only collisions move or stop it otherwise, are only tested.
 - A push at the middle adds no spin. It starts a resting fish along the line of the push, and starts
   a heavier one slower.
 - A push whose line misses the middle, by a hundredth of a pace or more, spins a resting fish the
   way that it's struck. How fast it spins, and that a heavier fish spins less, are only tested.
 - More glaze beneath a fish never means more friction. Less friction never leaves it with less speed
-  or, apart from rounding, less spin. Friction never adds to either.
+  or, apart from rounding, less spin. Friction never adds to either. That each coat makes a lane
+  quicker is only tested.
 
 **The floor**
 - Glaze never gets thinner anywhere during a morning.
-- Laying a trail adds a coat, up to eight, to each square that the fish's belly uncovers, and doesn't
-  change the glaze that its own slide feels. Which squares those are, that each step lays its trail,
-  and when a slide begins and ends, are only tested.
+- Each square that a fish's belly uncovers gets thicker, up to eight coats, whether the fish slides,
+  is knocked, sinks or is delivered. Laying that trail doesn't change the glaze that its own slide
+  feels. Which squares those are, that they get just one coat and the rest get none, and when a slide
+  begins and ends, are only tested.
 - The porter never steps beyond the rim, a pace outside the floor.
 
 ## What's only tested
 - Collisions and bruising. No part of a fish's skin is left in a curb or a cart, and a fish that's
-  wedged against one can be pushed out. Two fish meet just when their drawn skins do.
+  wedged against one can be pushed out. Two fish meet just when their drawn skins do, and nothing
+  that isn't drawn knocks a fish.
 - The screen. Each heading of the tally shows its own count. The carts and their numbers, the bay
   lines, the edge, each thickness of glaze and the fish are drawn where they're judged.
+- That no fish is set down in the way of a moving one, and which fish the pole goes to.
 - The catch of eight fish for each buyer, the clock and the keys.
 - Whole mornings: played carefully, to show that all forty can be delivered in time, and wildly, to
   show that fish stay out of the curbs and carts, and come to rest apart, in reach of the pole.

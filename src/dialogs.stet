@@ -8,9 +8,9 @@ import ./shift { Tally }
 const goal = "The auction is over, and forty frozen tuna have to reach their buyers before the "
   + "trucks leave. A fish counts when all of it comes to rest in the bay with its number."
 
-const advice = "The gray shape shows where a push would end on dry concrete. But each fish glazes "
-  + "the floor, and ice carries the next one farther. Hard knocks bruise, and the harbor keeps "
-  + "what it gets."
+const advice = "The gray shape shows where a push would end on dry, open concrete. But each fish "
+  + "glazes the floor, and ice carries the next one farther. Hard knocks bruise, and the harbor "
+  + "keeps what it gets."
 
 const controls = [
   ("arrows, wasd", "tap to step, hold to run"),
