@@ -1,3 +1,4 @@
+import vectors { vec2 }
 import ./players
 
 // A game on a screen with no terminal.
@@ -23,6 +24,14 @@ fn Sitting.press(edit self, keys: Str) {
 fn Sitting.wait(edit self, beats: Int) {
   for _ in 0..beats {
     @session.advance(app.beat_time)
+    _ = @screen()
+  }
+}
+
+// Unlike `wait`, this can end between two beats.
+fn Sitting.wait_ms(edit self, milliseconds: Int) {
+  for done in 0..milliseconds by 10 {
+    @session.advance(Duration.from_ms(min(milliseconds - done, 10)))
     _ = @screen()
   }
 }
@@ -69,6 +78,58 @@ test "the arrows and WASD both move the porter" {
   var sitting = at_work()
   sitting.press(each("wawdwds", "WAWDWDS", "\x1b[A\x1b[D\x1b[A\x1b[C\x1b[A\x1b[C\x1b[B"))
   expect sitting.game.porter.position.x == 9.0 and sitting.game.porter.position.y == 20.0
+}
+
+test "two quick taps are two paces, wherever they fall between beats" {
+  var sitting = at_work()
+  sitting.wait_ms(each(0, 25, 39))
+  sitting.press("d")
+  sitting.wait_ms(each(60, 100, 130, 200))
+  sitting.press("d")
+  sitting.wait(25)
+  expect sitting.game.porter.position == vec2(10.0, 22.0)
+}
+
+test "another direction starts the count of taps afresh" {
+  var sitting = at_work()
+  for key in ["d", "d", "s", "d", "d"] {
+    sitting.press(key)
+    sitting.wait_ms(100)
+  }
+
+  sitting.wait(25)
+  expect sitting.game.porter.position == vec2(12.0, 23.0)
+}
+
+test "a key that's held for a second runs 25 paces or more, and stops within three" {
+  var sitting = at_work()
+  sitting.press("d")
+  sitting.wait_ms(400)
+  for repeat in 0..30 {
+    if repeat > 0 {
+      sitting.wait_ms(if repeat % 3 == 0 { 34 } else { 33 })
+    }
+
+    sitting.press("d")
+  }
+
+  let_go_at = sitting.game.porter.position.x
+  sitting.wait(25)
+  end = sitting.game.porter.position.x
+  expect end >= 8.0 + 25.0 and end <= let_go_at + 3.0
+}
+
+test "a tap just after a pause, or a spell in a small window, is one pace" {
+  var sitting = at_work()
+  taps = each(1, 2)
+  sitting.press("d".repeat(taps))
+  is_paused = each(true, false)
+  if is_paused { sitting.press("p") } else { sitting.session.resize((79, 24)) }
+  sitting.wait(25)
+  if is_paused { sitting.press("p") } else { sitting.session.resize((80, 24)) }
+  sitting.press("d")
+  sitting.wait(25)
+  expect sitting.game.porter.position == vec2(8.0 + F64(taps + 1), 22.0)
 }
 
 test "Space shoves the fish, as hard as the last digit says" {
