@@ -1,4 +1,6 @@
 // The player: where they stand, how they run, and how they hold the pole.
+part porter_laws
+
 import vectors { vec2 }
 import ./dock { Rect, Vector }
 import ./shift { Push }

@@ -30,6 +30,47 @@ test "a held key runs a pace a beat on any keyboard, and stops soon after it's l
   expect 36.0 <= player.position.x <= 40.0
 }
 
+data Press { direction: Direction, beat: Int }
+
+// Whether the latest three presses were quick ones of one direction.
+fn is_held(presses: [Press]) -> Bool {
+  [first, second, third] = presses.last_items(3) else return false
+  first.direction == second.direction == third.direction
+    and second.beat - first.beat <= 3
+    and third.beat - second.beat <= 3
+}
+
+type Gap = Int where 0 <= it <= 5  // in beats
+type Gaps = List<Gap> where 1 <= it.size <= 5
+
+// Presses of one direction, each with the gap that follows it.
+data Burst { direction: Direction, gaps: Gaps }
+
+test "each press is one pace until the third quick one in a row, which runs a pace a beat" (
+  bursts: [Burst; 6],
+) {
+  var player = Porter { position: vec2(40.0, 22.0) }, presses = List<Press>(), now = 0
+  var expected = copy player.position
+  for Burst { direction, gaps } in bursts {
+    for gap in gaps {
+      presses.push(Press { direction, beat: now })
+      player.steer(direction)
+      if not is_held(presses) { expected = dock.quay.nearest(expected + direction.pace) }
+      expect player.position == expected
+
+      for beats in 1..=gap {
+        now += 1
+        player.beat()
+        if is_held(presses) and beats <= 3 {
+          expected = dock.quay.nearest(expected + direction.pace)
+        }
+
+        expect player.position == expected
+      }
+    }
+  }
+}
+
 test "the porter stops on the rim, a pace beyond any fish" {
   (direction, end) = each(
     (Direction.north, (8.0, 5.0)),
