@@ -25,7 +25,8 @@ None.
   pole strikes it again.
 - The gray shape doesn't allow for curbs, carts or other fish.
 - A run starts only at the third quick press in a row of one direction, and until then each press
-  is exactly one pace. Another direction, or a longer gap, starts the count afresh.
+  is exactly one pace. Another direction, or a longer gap, starts the count afresh. So does a
+  pause, or a window that's too small.
 - The whole fish stands out from dry concrete, from every thickness of glaze and from the gray
   shape, and a bruised one looks bruised.
 - The briefing shows whole at 80 by 24. It says that a fish fits a bay only lengthwise, and that

@@ -18,6 +18,10 @@ NO_COLOR set, it draws in plain characters.
 | 1 to 9 | Choose how hard to push |
 | P, Q or Esc | Pause. Then Enter resumes, T sends the trucks off early, and Q quits |
 
+One or two taps are a pace each. A terminal can't tell taps from a held key, so three very quick
+taps of one direction, each within about a seventh of a second of the last, are taken for a held key
+and start a run.
+
 A fish counts when all of it comes to rest in the bay with its number. It only fits lengthwise, so
 for bays 1 and 2, stand beside the tail and spin it first. The gray shape shows where a push would
 end on dry concrete, with nothing in its way. The whiter the ice, the farther past that the fish
@@ -60,7 +64,12 @@ tested. So is turning the porter's place, aim and strength into a push.
   is knocked, sinks or is delivered. Laying that trail doesn't change the glaze that its own slide
   feels. Which squares those are, that they get just one coat and the rest get none, and when a slide
   begins and ends, are only tested.
+
+**The porter**
 - The porter never steps beyond the rim, a pace outside the floor.
+- If no direction has been pressed for 0.16 seconds of play, neither of the next two presses moves
+  the porter more than a pace, however they're timed. That each does take its pace, when a run starts
+  and stops, and taps just after a pause, are only tested.
 
 ## What's only tested
 - Collisions and bruising. No part of a fish's skin is left in a curb or a cart, and a fish that's

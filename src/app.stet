@@ -43,6 +43,7 @@ pub fn App.start_work(edit self) {
 
 pub fn App.pause(edit self) {
   if @phase is :working { @phase = :paused }
+  @porter.forget_presses()
 }
 
 pub fn App.send_trucks_off(edit self) { @phase = :finished }

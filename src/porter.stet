@@ -31,9 +31,12 @@ const pole_speeds = [4.0, 8.0, 12.0, 17.0, 22.0, 28.0, 34.0, 40.0, 47.0]
 // The porter can stand on the rim around the floor, and so can get behind any fish.
 const footing = dock.quay
 
-// A terminal doesn't report that a key is held, so one that repeats within this many beats is
-// taken to be.
+// A press is quick if it comes within this many beats of the last.
 const repeat_beats = 3
+
+// A terminal doesn't report that a key is held, so this many quick presses in a row are taken for
+// that.
+const presses_to_run = 3
 
 pub type Porter {
   pub readonly position: Vector = vec2(8.0, 22.0),
@@ -41,6 +44,7 @@ pub type Porter {
   pub strength: Strength = 5,
   facing: Direction = :east,
   beats_since_key: Size = repeat_beats + 1,
+  presses_in_a_row: Size = 0,
   is_running: Bool = false,
 }
   // The porter can't fall in.
@@ -51,11 +55,16 @@ pub fn Porter.new() -> Porter { Porter {} }
 // A tap takes one pace, for lining up. A held key runs, at a speed that doesn't depend on how fast
 // the keyboard repeats.
 pub fn Porter.steer(edit self, direction: Direction) {
-  @is_running = direction == @facing and @beats_since_key <= repeat_beats
+  is_repeat = direction == @facing and @beats_since_key <= repeat_beats
+  @presses_in_a_row = if is_repeat { @presses_in_a_row + 1 } else { 1 }
+  @is_running = @presses_in_a_row >= presses_to_run
   @facing = direction
   @beats_since_key = 0
   if not @is_running { @take_pace() }
 }
+
+// No beats go by while the game waits, but that's still a gap between presses.
+pub fn Porter.forget_presses(edit self) { @presses_in_a_row = 0 }
 
 pub fn Porter.beat(edit self) {
   @beats_since_key += 1

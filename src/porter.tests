@@ -25,9 +25,12 @@ test "each tap takes one pace" {
 
 test "a held key runs a pace a beat on any keyboard, and stops soon after it's let go" {
   var player = Porter.new()
-  hold(edit player, :east, 30, each(1..=3))
+
+  // The run starts at the third press, which comes later on a slower keyboard.
+  (beats_per_repeat, end) = each((1, 40.0), (2, 37.0), (3, 34.0))
+  hold(edit player, :east, 30, beats_per_repeat)
   for _ in 0..50 { player.beat() }
-  expect 36.0 <= player.position.x <= 40.0
+  expect player.position.x == end
 }
 
 data Press { direction: Direction, beat: Int }

@@ -5,11 +5,12 @@ part of porter
 pub data Tap { direction: Direction, beats: Size }
 
 // From standing, neither of two presses moves the porter more than a pace, however they're timed.
-pub fn two_taps_never_run(take player: Porter, first: Tap, second: Tap) -> Bool {
-  require player.beats_since_key > repeat_beats
+pub fn two_taps_never_run(standing: Porter, first: Tap, second: Tap) -> Bool {
+  require standing.beats_since_key > repeat_beats
 
   claim result
 
+  var player = copy standing
   goes_a_pace_at_most(edit player, first) and goes_a_pace_at_most(edit player, second)
 }
 

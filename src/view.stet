@@ -32,7 +32,7 @@ table keys_for(direction: Direction) -> [Key; 3] {
 pub fn show(edit game: App, has_color: Bool) {
   ui.with_size((columns, rows) => {
     if columns < min_columns or rows < min_rows {
-      ask_for_room()
+      ask_for_room(edit game)
     } else {
       show_game(edit game, has_color)
     }
@@ -40,8 +40,9 @@ pub fn show(edit game: App, has_color: Bool) {
 }
 
 // There's no beat here, so the game waits.
-fn ask_for_room() {
+fn ask_for_room(edit game: App) {
   ui.text("Enlarge the window to {min_columns} columns and {min_rows} rows, or press q to quit.")
+  if ui.after("waiting", app.beat_time) { game.porter.forget_presses() }
   if dialogs.is_any_pressed("qQ") { ui.quit() }
 }
 
