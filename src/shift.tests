@@ -2,7 +2,7 @@ import math { pi }
 import vectors { vec2 }
 import ./body { Body }
 import ./dock { Bay }
-import ./porter { Porter, Strength }
+import ./porter { Aim, Porter, Strength }
 
 const east: Vector = vec2(1.0, 0.0)
 const north: Vector = vec2(0.0, -1.0)
@@ -167,6 +167,31 @@ test "a hard crash bruises both fish" {
   var morning = shift_with([lying(:one, 35.0, 25.0), lying(:one, 47.0, 25.0)])
   shove(edit morning, 0, east, 40.0)
   expect morning.lots[0].is_bruised and morning.lots[1].is_bruised and morning.tally().bruised == 2
+}
+
+// Pushes the first fish due south, as hard as the porter would, and waits for it to stop.
+fn push_south(edit morning: Shift, aim: Aim, strength: Strength) {
+  var player = Porter.new()
+  player.strength = strength
+  pole = player.line_up([lying(:one, 16.0, 22.0)]) else panic("the fish is in reach")
+  point = morning.lots[0].body.spine(aim.along)
+  morning.push(Push { lot: 0, point, direction: -north, speed: pole.speed })
+  wait(edit morning, 600)
+}
+
+test "each cart on the south side stops a slow fish unharmed, and bruises a fast one" {
+  (strength, bruised) = each((6, 0), (8, 1))
+  var morning = shift_with([each(lying(:five, 39.0, 26.0), lying(:four, 63.0, 26.0))])
+  push_south(edit morning, :middle, strength)
+  expect morning.tally() == Tally { delivered: 1, bruised, sunk: 0, to_go: 39 }
+}
+
+test "a tail that's swung into another fish bruises both if it's fast, and neither if it's slow" {
+  (strength, is_hard) = each((3, false), (6, true))
+  var morning = shift_with([lying(:one, 45.0, 22.0), lying(:one, 41.0, 27.0)])
+  push_south(edit morning, :tail, strength)
+  expect morning.lots[1].body.middle != vec2(41.0, 27.0)
+  expect morning.lots[0].is_bruised == is_hard and morning.lots[1].is_bruised == is_hard
 }
 
 // Shoots a fish past one that lies the opposite way, `offset` paces to the side.
