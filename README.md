@@ -72,9 +72,11 @@ tested. So is turning the porter's place, aim and strength into a push.
   and stops, and taps just after a pause, are only tested.
 
 ## What's only tested
-- Collisions and bruising. No part of a fish's skin is left in a curb or a cart, and a fish that's
+- Collisions. No part of a fish's skin is left in a curb or a cart, and a fish that's
   wedged against one can be pushed out. Two fish meet just when their drawn skins do, and nothing
   that isn't drawn knocks a fish.
+- That a hard knock bruises and a gentle one doesn't, on random knocks at every curb and cart and
+  between fish, whether they're sliding or spinning.
 - The screen. Each heading of the tally shows its own count. The carts and their numbers, the bay
   lines, the edge, each thickness of glaze and the fish are drawn where they're judged.
 - That no fish is set down in the way of a moving one, and which fish the pole goes to.

@@ -7,7 +7,7 @@ import ./dock { Bay, Rect, Vector }
 const samples_per_side = 80
 
 // These end where the water starts.
-const curbs = [Rect(0.0, 0.0, 75.0, 6.0), Rect(0.0, 0.0, 5.0, 39.0)]
+pub const curbs = [Rect(0.0, 0.0, 75.0, 6.0), Rect(0.0, 0.0, 5.0, 39.0)]
 
 pub fn is_clear_of_solids(fish: Body) -> Bool {
   not curbs.any(curb => overlaps(fish, curb)) and not Bay.all.any(bay => overlaps(fish, bay.cart))

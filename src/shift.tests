@@ -1,7 +1,9 @@
 import math { pi }
+import random { Rng }
 import vectors { vec2 }
 import ./body { Body }
 import ./dock { Bay }
+import ./knocks { Knock, Motion }
 import ./porter { Aim, Porter, Strength }
 
 const east: Vector = vec2(1.0, 0.0)
@@ -194,6 +196,64 @@ test "a tail that's swung into another fish bruises both if it's fast, and neith
   expect morning.lots[0].is_bruised == is_hard and morning.lots[1].is_bruised == is_hard
 }
 
+// A shift in which every fish has gone into the harbor, so that no more come out.
+fn cleared_dock() -> Shift {
+  var morning = Shift.new(1)
+  morning.lots = List.filled(40, Tuna { ..lying(:one, 75.0, 22.0), status: :sunk })
+  morning
+}
+
+// Lets the knock land at any time of the morning, on fish of any lot and bay, bruised or not.
+fn check_knock(edit rng: Rng, knock: Knock) {
+  // The speed is measured, so it can't judge a knock that's right on the limit.
+  if (knock.speed - 10.0).abs() < 0.001 { return }
+
+  var morning = cleared_dock(), lots = List.filled_by(40, lot => lot)
+  morning.steps_left = rng.between(1, shift_steps)
+  rng.shuffle(edit lots)
+  for index, placed in knock.fish {
+    (bay, is_bruised) = (Bay.all[rng.below(5)], rng.chance(0.2))
+    morning.lots[lots[index]] = Tuna { bay, body: placed, status: :on_dock, is_bruised }
+  }
+
+  before = copy morning.lots
+  morning.step()
+  for lot in lots[..knock.fish.size] {
+    expect morning.lots[lot].is_bruised == (before[lot].is_bruised or knock.speed > 10.0)
+  }
+}
+
+test "anywhere on a curb or a cart, a hard knock bruises and a gentle one doesn't" (seed: u64) {
+  var rng = random.new(seed)
+  for solid in knocks.solids {
+    for motion in [Motion.sliding, :spinning, :both] {
+      for _ in 0..20 {
+        check_knock(edit rng, knocks.on_solid(edit rng, solid, motion))
+      }
+    }
+  }
+}
+
+test "wherever two fish meet, a hard knock bruises both and a gentle one neither" (seed: u64) {
+  var rng = random.new(seed)
+  for motion in [Motion.sliding, :spinning, :both] {
+    for other_motion in Motion.all {
+      for _ in 0..20 {
+        check_knock(edit rng, knocks.between_fish(edit rng, motion, other_motion))
+      }
+    }
+  }
+}
+
+test "a fish that hits both curbs at once is bruised if either knock is hard" {
+  (to_west, to_north) = (each(7.0, 20.0), each(7.0, 20.0))
+  var fish = lying(:one, 5.0 + 4.75, 6.0 + 1.9, pi)  // Its nose and its flank just touch them.
+  fish.body.velocity = vec2(-to_west, -to_north)
+  var morning = shift_with([fish])
+  morning.step()
+  expect morning.lots[0].is_bruised == (max(to_west, to_north) > 10.0)
+}
+
 // Shoots a fish past one that lies the opposite way, `offset` paces to the side.
 fn shot_past(degrees: F64, offset: F64) -> Shift {
   heading = degrees.to_radians()
@@ -236,8 +296,7 @@ test "a fish that's still sliding when the trucks leave is too late" {
 // Has the porter push the fish of `lot` from the west, and returns its body once it has stopped.
 // It's the only fish left, and lies in the open on a lane with at least this many coats.
 fn outcome(fish: Tuna, player: Porter, coats: Int, lot: Size = 0) -> Body {
-  var morning = Shift.new(1), trail = copy no_trail
-  morning.lots = List.filled(40, Tuna { ..lying(:one, 75.0, 22.0), status: :sunk })
+  var morning = cleared_dock(), trail = copy no_trail
   morning.lots[lot] = fish
   for x in 5..74 {
     for y in 19..25 {
