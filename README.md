@@ -39,6 +39,9 @@ a bruise.
 - The tally counts each delivered fish, each bruised fish and each one in the harbor once, and none
   of those counts ever drops. Those delivered, in the harbor and still to go add up to forty.
   Showing the tally is only tested.
+- At each step, a fish's hardest knock on the curbs and carts is judged, wherever it happens. Judging
+  a knock adds a bruise just when its speed is over ten paces a second. Finding knocks, working out
+  their speed, that the bruise goes to the right fish, and knocks between fish, are only tested.
 - The trucks leave by themselves just when the clock runs out, or no fish is left.
 - Once the time is up, or the trucks are sent off, nothing happens to any fish until the next morning.
 

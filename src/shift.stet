@@ -135,6 +135,9 @@ pub fn Shift.step(edit self) {
     every lot, fish in @lots { has_laid_trail((old @lots)[lot], fish, old @glaze, @glaze) }
   }
 
+  // A fish's hardest knock on the curbs and carts is judged, wherever it happens.
+  claim after collisions.bounce_off_solids(_) returned speed { Tuna.take_knock(_, speed) called }
+
   if @steps_left == 0 { return }
   @steps_left -= 1
 
@@ -142,7 +145,15 @@ pub fn Shift.step(edit self) {
   auction.bring_out_next(edit @lots)
   for lot, edit fish in @lots { slide(edit fish, @trails[lot], @glaze) }
   bounce_off_each_other(edit @lots)
-  for edit fish in @lots {
+  for lot, edit fish in @lots {
+    invariant every done in 0..lot {
+      if @lots[done].status is :on_dock { not has_passed_the_edge(@lots[done]) }
+    }
+
+    invariant every other in @lots {
+      if other.status is :sunk { has_passed_the_edge(other) }
+    }
+
     // The curbs come last, since one fish can press another into them.
     if fish.status is :on_dock {
       fish.take_knock(collisions.bounce_off_solids(edit fish.body))

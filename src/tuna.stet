@@ -51,5 +51,7 @@ pub fn Tuna.settle(edit self) {
 }
 
 pub fn Tuna.take_knock(edit self, speed: F64) {
+  claim @is_bruised == (old @is_bruised or speed > 10.0)
+
   if speed > bruising_speed { @is_bruised = true }
 }
