@@ -26,7 +26,7 @@ A fish counts when all of it comes to rest in the bay with its number. It only f
 for bays 1 and 2, stand beside the tail and spin it first. The gray shape shows where a push would
 end on dry concrete, with nothing in its way. The whiter the ice, the farther past that the fish
 will go. A cart stops a slow fish safely, but a hard knock on a cart, a curb or another fish leaves
-a bruise.
+a bruise, which turns its blue back purple.
 
 ## What's proved
 **The tally**
@@ -81,7 +81,8 @@ tested. So is turning the porter's place, aim and strength into a push.
 - That a hard knock bruises and a gentle one doesn't, on random knocks at every curb and cart and
   between fish, whether they're sliding or spinning.
 - The screen. Each heading of the tally shows its own count. The carts and their numbers, the bay
-  lines, the edge, each thickness of glaze and the fish are drawn where they're judged.
+  lines, the edge, each thickness of glaze and the fish are drawn where they're judged. All of a
+  fish stands out from the concrete, the glaze and the gray shape.
 - That no fish is set down in the way of a moving one, and which fish the pole goes to.
 - The catch of eight fish for each buyer, the clock and the keys.
 - Whole mornings: played carefully, to show that all forty can be delivered in time, and wildly, to

@@ -22,16 +22,17 @@ pub table Ink | color: u8 | glyph: Str {
   timber      | 94        | "#"
   stripe      | 178       | "/"
   wheel       | 245       | "+"
-  bay_1       | 203       | "1"
-  bay_2       | 214       | "2"
-  bay_3       | 77        | "3"
-  bay_4       | 213       | "4"
-  bay_5       | 227       | "5"
   sight       | 246       | "·"
   ghost       | 243       | "░"
+  bay_1       | 203       | "1"
+  bay_2       | 214       | "2"
+  bay_3       | 40        | "3"
+  bay_4       | 213       | "4"
+  bay_5       | 226       | "5"
   splash      | 159       | "*"
-  back        | 25        | "█"
-  belly       | 250       | "█"
+  load        | 250       | "█"
+  back        | 27        | "█"
+  belly       | 202       | "█"
   bruise      | 127       | "▒"
   eye         | 16        | "o"
   pole        | 180       | "x"

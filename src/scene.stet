@@ -107,7 +107,7 @@ fn paint_bay(edit canvas: Picture, bay: Bay) {
 // A cart is as many paces wide as its buyer has fish, so it fills from one side to the other.
 fn paint_cart(edit canvas: Picture, bay: Bay, load: Size) {
   canvas.fill(bay.cart, bay_ink(bay))
-  canvas.fill(Rect { ..bay.cart, right: bay.cart.left + F64(load) }, :belly)
+  canvas.fill(Rect { ..bay.cart, right: bay.cart.left + F64(load) }, :load)
   for x in [bay.cart.left - 1.0, bay.cart.right] {
     canvas.fill(Rect(x, bay.cart.top + 1.0, x + 1.0, bay.cart.bottom - 1.0), :wheel)
   }

@@ -1,4 +1,6 @@
+import colors
 import random
+import vectors { Vec3, vec3 }
 import extra/tui
 import ./collisions
 import ./players
@@ -235,11 +237,62 @@ test "a fish has the color of its own bay, and looks bruised only if it is" {
   expect pixels.any(pixel => pixel.shows(:bruise)) == fish.is_bruised
 }
 
+// One of the terminal's cube of colors or its grays, in Oklab, where distance is how different two
+// colors look. Black and white are 1 apart.
+fn look_of(color: tui.Color) -> Vec3<F64> {
+  :numbered(number) = color else panic("the picture only has numbered colors")
+  levels: [u8; 6] = [0, 95, 135, 175, 215, 255]
+  rgb = if number >= 232 {
+    gray = 8 + 10 * (number - 232)
+    colors.rgb(gray, gray, gray)
+  } else {
+    cube = number - 16
+    colors.rgb(levels[cube / 36], levels[cube / 6 % 6], levels[cube % 6])
+  }
+
+  (lightness, a, b) = rgb.to_oklab()
+  vec3(lightness, a, b)
+}
+
+fn stands_out(color: tui.Color, from: Ink) -> Bool {
+  (look_of(color) - look_of(:numbered(from.color))).length() > 0.2
+}
+
+test "all of a fish stands out from concrete, from each thickness of glaze and from the gray shape" {
+  shape = Body { kilos: 160, middle: vec2(30.0, 20.0) }
+  var canvas = Picture.new(160, 42, :street)
+  paint_fish(edit canvas, Tuna { bay: each(Bay.all), body: shape, is_bruised: each(false, true) })
+  on_fish = pixels_of(canvas).filter(pixel => shape.place_over(pixel.center) is not none)
+  expect on_fish.size > 80
+  for ground in inks_by_coats[..] + [Ink.ghost] {
+    for pixel in on_fish { expect stands_out(pixel.color, from: ground) }
+  }
+}
+
+test "a bruise stands out from the rest of the fish, with color or without" {
+  skin = each(Ink.back, Ink.belly)
+  expect stands_out(:numbered(Ink.bruise.color), from: skin) and Ink.bruise.glyph != skin.glyph
+}
+
+test "without color, no part of a fish is hidden by what it lies on" (turn: u8, bay: Bay) {
+  shape = Body { kilos: 160, middle: vec2(30.3, 20.6), heading: F64(turn) }
+  for is_bruised in [false, true] {
+    screens = (inks_by_coats[..] + [Ink.ghost, :sight]).map(ground => {
+      var canvas = Picture.new(80, 21, ground)
+      paint_fish(edit canvas, Tuna { bay, body: shape, is_bruised })
+      screen = canvas.to_frame(false).text().replace(ground.glyph, " ")
+      screen.trim_end().lines().map(line => "{line.trim_end()}")
+    })
+
+    expect screens.all(screen => screen == screens[0])
+  }
+}
+
 test "a cart holds one fish for each of its buyer's deliveries" {
   morning = players.mixed_morning().shift
   var canvas = Picture.new(80, 21, :street)
   paint(edit canvas, morning, Porter.new())
-  loaded = pixels_of(canvas).filter(pixel => pixel.shows(:belly))
+  loaded = pixels_of(canvas).filter(pixel => pixel.shows(:load))
   for bay in Bay.all {
     // The cart's number hides its lower half.
     strip = Rect { ..bay.cart, top: bay.cart.top + 1.0, bottom: bay.cart.top + 2.0 }
