@@ -6,7 +6,8 @@ import ./auction { catch_size }
 import ./shift { Tally }
 
 const goal = "The auction is over, and forty frozen tuna have to reach their buyers before the "
-  + "trucks leave. A fish counts when all of it comes to rest in the bay with its number."
+  + "trucks leave. A fish counts when all of it comes to rest in the bay with its number. "
+  + "It fits a bay only lengthwise, so fish for bays 1 and 2 need a spin."
 
 const advice = "The gray shape shows where a push would end on dry, open concrete. But each fish "
   + "glazes the floor, and ice carries the next one farther. Hard knocks bruise, and the harbor "

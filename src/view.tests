@@ -162,6 +162,20 @@ test "the clock waits for the player to read the briefing" {
   expect sitting.screen().contains("enter start")
 }
 
+test "the briefing shows whole at 80 by 24, and says how a fish fits a bay" {
+  var sitting = Sitting.new()
+  screen = sitting.screen()
+  inside = screen.lines().filter_map(line => {
+    parts = line.split_text("│").list()
+    if parts.size == 3 { "{parts[1]}" } else { none }
+  })
+
+  words = inside.join(" ").words().list().join(" ")
+  expect screen.contains("Tuna on the Dock") and not screen.contains("…")
+  expect words.starts_with("The auction is over") and words.ends_with("enter start · q quit")
+  expect words.contains("fits a bay only lengthwise, so fish for bays 1 and 2 need a spin.")
+}
+
 test "a pause holds the clock and a moving fish" {
   var sitting = at_work()
   sitting.press(each(" p", " q", " ?"))
