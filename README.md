@@ -22,6 +22,8 @@ One or two taps are a pace each. A terminal can't tell taps from a held key, so 
 taps of one direction, each within about a seventh of a second of the last, are taken for a held key
 and start a run.
 
+Esc with another key just after it is read as Alt with that key, and may not pause. P always does.
+
 A fish counts when all of it comes to rest in the bay with its number. It only fits lengthwise, so
 for bays 1 and 2, stand beside the tail and spin it first. The gray shape shows where a push would
 end on dry concrete, with nothing in its way. The whiter the ice, the farther past that the fish
