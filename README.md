@@ -22,7 +22,7 @@ One or two taps are a pace each. A terminal can't tell taps from a held key, so 
 taps of one direction, each within about a seventh of a second of the last, are taken for a held key
 and start a run.
 
-Esc with another key just after it is read as Alt with that key, and may not pause. P always does.
+Esc with another key just after it is read as Alt with that key, and may not pause. Use P instead.
 
 A fish counts when all of it comes to rest in the bay with its number. It only fits lengthwise, so
 for bays 1 and 2, stand beside the tail and spin it first. The gray shape shows where a push would
@@ -41,9 +41,9 @@ a bruise, which turns its blue back purple.
 - The tally counts each delivered fish, each bruised fish and each one in the harbor once, and none
   of those counts ever drops. Those delivered, in the harbor and still to go add up to forty.
   Showing the tally is only tested.
-- At each step, a fish's hardest knock on the curbs and carts is judged, wherever it happens. Judging
-  a knock adds a bruise just when its speed is over ten paces a second. Finding knocks, working out
-  their speed, that the bruise goes to the right fish, and knocks between fish, are only tested.
+- Whenever a fish is bounced off the curbs and carts, that knock is judged, wherever it happens.
+  Judging a knock adds a bruise just when its speed is over ten paces a second. Finding knocks,
+  working out their speed, giving the bruise to the right fish, and knocks between fish, are only tested.
 - The trucks leave by themselves just when the clock runs out, or no fish is left.
 - Once the time is up, or the trucks are sent off, nothing happens to any fish until the next morning.
 
@@ -72,9 +72,9 @@ tested. So is turning the porter's place, aim and strength into a push.
 
 **The porter**
 - The porter never steps beyond the rim, a pace outside the floor.
-- If no direction has been pressed for 0.16 seconds of play, neither of the next two presses moves
-  the porter more than a pace, however they're timed. That each does take its pace, when a run starts
-  and stops, and taps just after a pause, are only tested.
+- If no direction has been pressed for four beats of play (0.16 seconds), neither of the next two
+  presses moves the porter more than a pace, however they're timed. That each does take its pace,
+  when a run starts and stops, and taps just after a pause, are only tested.
 
 ## What's only tested
 - Collisions. No part of a fish's skin is left in a curb or a cart, and a fish that's

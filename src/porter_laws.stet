@@ -6,7 +6,7 @@ pub data Tap { direction: Direction, beats: Size }
 
 // From standing, neither of two presses moves the porter more than a pace, however they're timed.
 pub fn two_taps_never_run(standing: Porter, first: Tap, second: Tap) -> Bool {
-  require standing.beats_since_key > repeat_beats
+  require standing.beats_since_key >= 4
 
   claim result
 
