@@ -72,3 +72,9 @@ pub fn App.push(edit self) {
 
   if @phase is :working and @porter.line_up(@shift.lots) is some(push) { @shift.push(push) }
 }
+
+pub fn App.call_next(edit self) {
+  claim if old @phase is not :working { identical(self, old self) }
+
+  if @phase is :working { @shift.call_next() }
+}

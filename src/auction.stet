@@ -33,9 +33,22 @@ pub fn sell_catch(seed: u64) -> List<Tuna> {
   sold
 }
 
-// Sets the next waiting fish down, if there's a mark with room for it.
-pub fn bring_out_next(edit lots: [Tuna]) {
-  next = lots.find_where(fish => fish.status is :waiting) else return
+pub fn has_fish_in_hall(lots: [Tuna], buyer: Bay) -> Bool {
+  lots.any(fish => fish.bay == buyer and fish.status is :waiting)
+}
+
+// A call is the buyer whose fish are to come out, or none for any buyer's.
+pub fn next_call(lots: [Tuna], call: Bay?) -> Bay? {
+  Bay.all.first_where(bay => bay.number > (call?.number else 0) and has_fish_in_hall(lots, bay))
+}
+
+fn answers_call(fish: Tuna, call: Bay?) -> Bool {
+  fish.status is :waiting and (call is none or call == fish.bay)
+}
+
+// Sets the first fish that answers the call down, if there's a mark with room for it.
+pub fn bring_out_next(edit lots: [Tuna], call: Bay?) {
+  next = lots.find_where(fish => answers_call(fish, call)) else return
   mark =
     marks.first_where(spot => has_room(lots, Body { ..lots[next].body, middle: spot })) else return
   lots[next].body.middle = mark

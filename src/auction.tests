@@ -6,7 +6,7 @@ fn places_on_dock(lots: [Tuna]) -> List<Vector> {
 
 fn with_marks_filled(seed: u64) -> List<Tuna> {
   var lots = sell_catch(seed)
-  for _ in 0..10 { bring_out_next(edit lots) }
+  for _ in 0..10 { bring_out_next(edit lots, none) }
   lots
 }
 
@@ -27,11 +27,11 @@ test "fish come out until each mark has one" (seed: u64) {
 test "a mark is filled again only once its fish is well clear" {
   var lots = with_marks_filled(1)
   lots[1].body.middle.x = 29.0
-  bring_out_next(edit lots)
+  bring_out_next(edit lots, none)
   expect lots[3].status is :waiting
 
   lots[1].body.middle.x = 31.0
-  bring_out_next(edit lots)
+  bring_out_next(edit lots, none)
   expect lots[3].status is :on_dock and lots[3].body.middle == marks[1]
 }
 
@@ -39,7 +39,7 @@ test "no fish is set down on the nose of another" {
   var lots = with_marks_filled(1)
   lots[0].status = :sunk
   lots[1].body = Body { kilos: 240, middle: vec2(16.0, 18.0), heading: -1.57 }
-  bring_out_next(edit lots)
+  bring_out_next(edit lots, none)
   expect lots[3].status is :waiting
 }
 
@@ -54,7 +54,7 @@ test "no fish is set down in the way of one that's sliding or spinning" (seed: u
   }
 
   lots[0] = Tuna { ..lots[0], body: moving, status: :on_dock }
-  for _ in marks { bring_out_next(edit lots) }
+  for _ in marks { bring_out_next(edit lots, none) }
   newcomers = lots[1..].filter(fish => fish.status is :on_dock)
 
   // It's followed over the thickest glaze, and off the curbs. A cart could send it anywhere.
@@ -69,6 +69,32 @@ test "no fish is set down in the way of one that's sliding or spinning" (seed: u
 test "a fish that's on its way east doesn't hold up the next" {
   var lots = with_marks_filled(1)
   lots[1].body = Body { ..lots[1].body, middle: vec2(31.0, 22.0), velocity: vec2(9.0, 0.0) }
-  bring_out_next(edit lots)
+  bring_out_next(edit lots, none)
   expect lots[3].status is :on_dock
+}
+
+test "a called fish waits for room, as any other does" (seed: u64, call: Bay) {
+  var lots = with_marks_filled(seed)
+  lots[1].body.middle.x = 29.0
+  bring_out_next(edit lots, call)
+  expect places_on_dock(lots).size == 3
+
+  lots[1].body.middle.x = 31.0
+  bring_out_next(edit lots, call)
+  expect lots[3..].filter(fish => fish.status is :on_dock).map(fish => fish.bay) == [call]
+}
+
+test "the call goes up through just the buyers with fish in the hall, and back to any" {
+  in_hall = Bay.all.filter(_ => each(false, true))
+  var lots = sell_catch(1), call: Bay? = none
+  for edit fish in lots {
+    if not in_hall.has(fish.bay) { fish.status = :on_dock }
+  }
+
+  for bay in in_hall {
+    call = next_call(lots, call)
+    expect call == bay
+  }
+
+  expect next_call(lots, call) is none
 }

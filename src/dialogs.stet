@@ -18,6 +18,7 @@ const controls = [
   ("space", "push the nearest fish, straight away from you"),
   ("tab", "aim at its middle to slide, or its tail to spin"),
   ("1 to 9", "choose how hard to push"),
+  ("c", "call the next buyer, so only their fish come out"),
 ]
 
 pub fn is_any_pressed(keys: Str) -> Bool { keys.chars.any(key => ui.is_pressed(:char(key))) }

@@ -1,7 +1,7 @@
 // The morning's work: forty fish, the floor that they glaze, and the time until the trucks leave.
 import ./auction { catch_size }
 import ./collisions
-import ./dock { Vector }
+import ./dock { Bay, Vector }
 import ./glaze { Glaze, Trail, no_trail }
 import ./tuna { Tuna, has_passed_the_edge, rests_in_its_bay }
 
@@ -16,7 +16,8 @@ pub type Shift {
   pub readonly lots: List<Tuna>,
   pub readonly glaze: Glaze,
   pub readonly steps_left: Size,
-  trails: List<Trail>,  // by lot, of the slide that's under way
+  pub readonly call: Bay? = none,  // none is "any"
+  trails: List<Trail>,             // by lot, of the slide that's under way
 }
   claim @lots.size == catch_size and @trails.size == catch_size
 
@@ -28,6 +29,11 @@ pub type Shift {
   // A fish is in the harbor only if its middle passed the edge, and then it can't be on the dock.
   claim every fish in @lots {
     if has_passed_the_edge(fish) { fish.status is not :on_dock } else { fish.status is not :sunk }
+  }
+
+  // The call never holds up the hall for a buyer who has no fish there.
+  claim if @call is some(bay) {
+    @lots.any(fish => fish.bay == bay and fish.status is :waiting)
   }
 
   claim every method { is_fair_change(old @lots, @lots) }
@@ -98,6 +104,8 @@ pub fn Shift.seconds_left(self) -> Int { @steps_left.ceil_div(steps_per_second) 
 
 pub fn Shift.is_over(self) -> Bool { @steps_left == 0 or @tally().to_go == 0 }
 
+pub fn Shift.call_next(edit self) { @call = auction.next_call(@lots, @call) }
+
 pub fn Shift.push(edit self, push: Push) {
   require push.lot < @lots.size and @lots[push.lot].status is :on_dock
 
@@ -142,7 +150,7 @@ pub fn Shift.step(edit self) {
   @steps_left -= 1
 
   before = copy @lots
-  auction.bring_out_next(edit @lots)
+  auction.bring_out_next(edit @lots, @call)
   for lot, edit fish in @lots { slide(edit fish, @trails[lot], @glaze) }
   bounce_off_each_other(edit @lots)
   for lot, edit fish in @lots {
@@ -163,6 +171,7 @@ pub fn Shift.step(edit self) {
   }
 
   lay_trails(before, @lots, edit @trails, edit @glaze)
+  if @call is some(bay) and not auction.has_fish_in_hall(@lots, bay) { @call = none }
 }
 
 // All that the physics may do is move and bruise a fish that's on the dock.

@@ -2,7 +2,6 @@ import math { pi }
 import random { Rng }
 import vectors { vec2 }
 import ./body { Body }
-import ./dock { Bay }
 import ./knocks { Knock, Motion }
 import ./porter { Aim, Porter, Strength }
 
@@ -334,4 +333,46 @@ test "weight, the point of the push and glaze decide a whole slide, and nothing 
 
   player.switch_aim()
   expect outcome(fish, player, 8).heading > outcome(fish, player, 0).heading > fish.body.heading
+}
+
+// Tips the fish on the middle mark into the harbor, and returns the lots that come out in its
+// place.
+fn clear_a_mark(edit morning: Shift) -> List<Int> {
+  for edit fish in morning.lots {
+    if fish.place() == auction.marks[1] { fish.body.middle.x = 75.0 }
+  }
+
+  waiting = List.filled_by(40, lot => lot).filter(lot => morning.lots[lot].status is :waiting)
+  wait(edit morning, 10)
+  waiting.filter(lot => morning.lots[lot].status is :on_dock)
+}
+
+fn calls_after(edit morning: Shift, presses: Size) -> List<Bay?> {
+  List.filled_by(presses, _ => {
+    morning.call_next()
+    morning.call
+  })
+}
+
+test "a called buyer's fish come out in the auction's order, and the rest keep their places" {
+  var morning = shift_with([])
+  for index, bay in [Bay.two, :four, :two, :five, :four] { morning.lots[3 + index].bay = bay }
+  wait(edit morning, 3)
+  expect calls_after(edit morning, 4) == [:one, :two, :three, :four]
+  expect clear_a_mark(edit morning) == [4]
+  expect clear_a_mark(edit morning) == [7]
+  expect calls_after(edit morning, 2) == [:five, none]
+  expect clear_a_mark(edit morning) == [3]
+}
+
+test "the call returns to any as the buyer's last fish comes out" {
+  var morning = shift_with([])
+  wait(edit morning, 3)
+  morning.call_next()
+  for _ in 0..morning.lots[3..].count(fish => fish.bay is :one) {
+    expect morning.call == :one
+    expect clear_a_mark(edit morning).map(lot => morning.lots[lot].bay) == [:one]
+  }
+
+  expect morning.call is none and clear_a_mark(edit morning).size == 1
 }

@@ -16,7 +16,7 @@ const min_rows = 24
 // The clock turns red with this many seconds left.
 const hurry_seconds = 60
 
-const key_help = "arrows run · space push · tab middle/tail · 1-9 strength · p pause or quit"
+const key_help = "arrows run · space push · tab aim · 1-9 strength · c call · p pause or quit"
 
 const muted = Style { dim: true }
 const strong = Style { bold: true }
@@ -48,7 +48,11 @@ fn ask_for_room(edit game: App) {
 
 fn show_game(edit game: App, has_color: Bool) {
   tally_line(game.shift)
-  ui.canvas((edit frame) => draw_dock(edit frame, game, has_color))
+  ui.canvas((edit frame) => {
+    draw_dock(edit frame, game, has_color)
+    draw_board(edit frame, game.shift)
+  })
+
   pole_line(game)
   news_line(game.recent)
 
@@ -64,6 +68,7 @@ fn play(edit game: App) {
   if ui.every("beat", app.beat_time) { game.beat() }
   if ui.is_pressed(:char(' ')) { game.push() }
   if ui.is_pressed(:tab) { game.porter.switch_aim() }
+  if dialogs.is_any_pressed("cC") { game.call_next() }
 
   // Q is next to W, A and 1, so it only pauses, and a second press quits.
   if dialogs.is_any_pressed("pPqQ?") or ui.is_pressed(:escape) { game.pause() }
@@ -85,6 +90,13 @@ fn draw_dock(edit frame: Frame, game: App, has_color: Bool) {
   for event in game.recent { scene.paint_ripple(edit canvas, event) }
   drawn = canvas.to_frame(has_color)
   frame.put_frame((frame.columns - drawn.columns) / 2, (frame.rows - drawn.rows) / 2, drawn)
+}
+
+// There's no row to spare at 80 by 24, so this goes over the street, north of the dock.
+fn draw_board(edit frame: Frame, morning: Shift) {
+  call = morning.call.map(bay => "{bay.number}") else "any"
+  board = " Call {call.pad_end(3)} "
+  frame.put((frame.columns - board.size) / 2, 0, board, strong)
 }
 
 fn centered_line(runs: [Run]) {

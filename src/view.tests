@@ -189,6 +189,22 @@ test "a pause holds the clock and a moving fish" {
   expect sitting.game.shift.lots[1].body.middle.x > held.lots[1].body.middle.x
 }
 
+test "C calls each buyer in turn, and then any" {
+  var sitting = at_work()
+  key = each("c", "C")
+  for call in ["any", "1", "2", "3", "4", "5", "any"] {
+    expect sitting.screen().lines()[1].contains(" Call {call} ")
+    sitting.press(key)
+  }
+}
+
+test "the pause lists C, which does nothing there" {
+  var sitting = at_work()
+  sitting.press("cpc")
+  expect sitting.game.shift.call == :one
+  expect sitting.screen().contains("c             call the next buyer, so only their fish come out")
+}
+
 test "a second q quits" {
   var sitting = at_work()
   sitting.press(each("qq", "QQ"))
