@@ -3,6 +3,7 @@ import ./glaze
 import ./news { Event }
 import ./porter { Porter }
 import ./shift { Shift }
+import ./dock { Bay }
 
 const beats_per_second = 25
 
@@ -46,14 +47,17 @@ pub fn App.pause(edit self) {
   @porter.forget_presses()
 }
 
-pub fn App.send_trucks_off(edit self) { @phase = :finished }
+pub fn App.send_trucks_off(edit self) {
+  @shift.send_trucks_off()
+  @phase = :finished
+}
 
 pub fn App.beat(edit self) {
   claim if old @phase is not :working { identical(self, old self) }
 
-  // The trucks leave by themselves just when the time is up, or no fish is left.
+  // The morning ends by itself just when every truck has left.
   claim if old @phase is :working {
-    (@phase is :finished) == (@shift.steps_left == 0 or @shift.tally().to_go == 0)
+    (@phase is :finished) == every bay: Bay { @shift.truck(bay).has_left }
   }
 
   if @phase is not :working { return }

@@ -2,13 +2,19 @@
 import random
 import ./overlaps { gap_between, is_clear_of_solids }
 import ./players { Whim, act_on, can_reach, play_carefully, started, wait }
-import ./dock
+import ./dock { Bay }
 
 test "a careful player can deliver all forty with minutes to spare" {
   set_time_limit(120s)
-  var game = started(u64(each(1..=8)))
+  seed = u64(each(1..=8))
+  var game = started(seed)
   play_carefully(edit game)
-  expect game.shift.tally().delivered == 40 and game.shift.seconds_left() > 240
+  expect game.shift.tally().delivered == 40
+  for bay in Bay.all {
+    (due, to_spare) =
+      (Shift.new(seed).truck(bay).seconds_left(), game.shift.truck(bay).seconds_left())
+    expect to_spare > 60 and due - to_spare < 8 * 60
+  }
 }
 
 test "the same moves on the same catch always do the same thing" {

@@ -48,7 +48,7 @@ pub fn final_tally(edit game: App) {
       tally_row("Correct deliveries", tally.delivered)
       tally_row("Bruised fish", tally.bruised)
       tally_row("Shot into the harbor", tally.sunk)
-      tally_row("Left behind", tally.to_go)
+      tally_row("Left behind", tally.left_behind)
     })
 
     ui.text(verdict(tally))
@@ -86,7 +86,7 @@ fn choices(help: Str, edit game: App) {
 }
 
 test "only forty unbruised deliveries are flawless" {
-  perfect = Tally { delivered: 40, bruised: 0, sunk: 0, to_go: 0 }
+  perfect = Tally { delivered: 40, bruised: 0, sunk: 0, left_behind: 0, to_go: 0 }
   expect verdict(perfect).starts_with("Flawless")
   expect not verdict(Tally { ..perfect, bruised: 1 }).starts_with("Flawless")
   expect not verdict(Tally { ..perfect, delivered: 39, sunk: 1 }).starts_with("Flawless")

@@ -1,9 +1,11 @@
 // Scripted players for tests. They have only the moves that a person has.
 import vectors { vec2 }
 import ./app { App }
+import ./auction
 import ./body { Body }
 import ./dock { Bay, Vector }
 import ./porter { Aim, Direction, Strength }
+import ./timetable
 
 pub fn wait(edit game: App, beats: Int) {
   for _ in 0..beats { game.beat() }
@@ -115,6 +117,12 @@ fn work_on(edit game: App, lot: Size) {
   wait_for_calm(edit game)
 }
 
+// The buyers' numbers, in the order that their trucks are due out.
+pub fn order_due(seed: u64) -> List<Int> {
+  trucks = timetable.draw(seed)
+  [1, 2, 3, 4, 5].sorted_by(number => trucks[number - 1].steps_left)
+}
+
 pub fn started(seed: u64) -> App {
   var game = App.new(seed)
   game.start_work()
@@ -130,8 +138,26 @@ fn work_on_first(edit game: App) {
   game.beat()
 }
 
+// Calls the buyer whose truck is due first, of those with fish in the hall.
+fn call_most_urgent(edit game: App) {
+  in_hall = Bay.all.filter(bay => auction.has_fish_in_hall(game.shift.lots, bay))
+  wanted = in_hall.min_by(bay => game.shift.truck(bay).steps_left) else return
+  while game.shift.call != wanted { game.call_next() }
+}
+
+// Sees a fish all the way to its bay before it starts on another.
+pub fn deliver_most_urgent(edit game: App) {
+  call_most_urgent(edit game)
+  on_dock = List.filled_by(40, lot => lot).filter(lot => game.shift.lots[lot].status is :on_dock)
+  if on_dock.min_by(lot => game.shift.truck(game.shift.lots[lot].bay).steps_left) is some(lot) {
+    while game.shift.lots[lot].status is :on_dock { work_on(edit game, lot) }
+  } else {
+    game.beat()
+  }
+}
+
 pub fn play_carefully(edit game: App) {
-  while game.phase is :working { work_on_first(edit game) }
+  while game.phase is :working { deliver_most_urgent(edit game) }
 }
 
 pub type Offset = Int where -6 <= it <= 6

@@ -38,7 +38,9 @@ table floor_ink(coats: Coats) -> Ink {
 }
 
 pub fn paint(edit canvas: Picture, morning: Shift, player: Porter) {
-  canvas.shade(whole_scene, point => ground_ink(point, morning.glaze, morning.seconds_left()))
+  // The waves move with the clock.
+  seconds = morning.next_due().map(bay => morning.truck(bay).seconds_left()) else 0
+  canvas.shade(whole_scene, point => ground_ink(point, morning.glaze, seconds))
   for bay in Bay.all {
     paint_bay(edit canvas, bay)
     load = morning.lots.count(fish => fish.bay == bay and fish.status is :delivered)

@@ -1,22 +1,22 @@
-// The morning's work: forty fish, the floor that they glaze, and the time until the trucks leave.
+// The morning's work: forty fish, the floor that they glaze, and the trucks that wait for them.
 import ./auction { catch_size }
 import ./collisions
 import ./dock { Bay, Vector }
 import ./glaze { Glaze, Trail, no_trail }
+import ./timetable { Truck }
 import ./tuna { Tuna, has_passed_the_edge, rests_in_its_bay }
 
 // The fastest fish moves about half a pace in a step, so it can't jump through anything.
 pub const steps_per_second = 100
 
-const shift_steps = 12 * 60 * steps_per_second
 const step_seconds = 1.0 / F64(steps_per_second)
 
 // Each fish keeps its place in `lots` for the whole shift, and that index is its lot.
 pub type Shift {
   pub readonly lots: List<Tuna>,
   pub readonly glaze: Glaze,
-  pub readonly steps_left: Size,
   pub readonly call: Bay? = none,  // none is "any"
+  trucks: [Truck; 5],              // by bay
   trails: List<Trail>,             // by lot, of the slide that's under way
 }
   claim @lots.size == catch_size and @trails.size == catch_size
@@ -31,6 +31,15 @@ pub type Shift {
     if has_passed_the_edge(fish) { fish.status is not :on_dock } else { fish.status is not :sunk }
   }
 
+  // A fish is left behind only once its truck has left, and then it can't be still to go.
+  claim every fish in @lots {
+    if @trucks[Int(fish.bay)].has_left {
+      not fish.is_to_go()
+    } else {
+      fish.status is not :left_behind
+    }
+  }
+
   // The call never holds up the hall for a buyer who has no fish there.
   claim if @call is some(bay) {
     @lots.any(fish => fish.bay == bay and fish.status is :waiting)
@@ -41,25 +50,35 @@ pub type Shift {
   // Glaze is never lost.
   claim every method { glaze.is_nowhere_thinner(@glaze, old @glaze) }
 
-  // Once the trucks have left, nothing happens to any fish.
   claim every method {
-    if old @steps_left == 0 { @steps_left == 0 and identical(@lots, old @lots) }
+    every bay: Bay { stays_gone(old self, self, bay) }
   }
 
+// Once a truck has left, nothing happens to it or to any of its buyer's fish.
+pub spec fn stays_gone(before: Shift, after: Shift, bay: Bay) -> Bool {
+  if before.truck(bay).has_left {
+    after.truck(bay) == before.truck(bay) and every lot, fish in before.lots {
+      if fish.bay == bay { identical(after.lots[lot], fish) }
+    }
+  }
+}
+
 // No fish changes its number or its weight, loses a bruise or goes back into the hall, and one
-// that's delivered or sunk stays as it is.
+// that's delivered, sunk or left behind stays as it is.
 pub spec fn is_fair_change(before: [Tuna], after: [Tuna]) -> Bool {
   after.size == before.size and every lot in 0..before.size {
     after[lot].bay == before[lot].bay
       and after[lot].body.kilos == before[lot].body.kilos
       and (after[lot].status is not :waiting or before[lot].status is :waiting)
       and (after[lot].is_bruised or not before[lot].is_bruised)
-      and if before[lot].status is :delivered | :sunk { identical(after[lot], before[lot]) }
+      and if before[lot].status is :delivered | :sunk | :left_behind {
+        identical(after[lot], before[lot])
+      }
   }
 }
 
-// A bruised fish is also under one of the other three headings.
-pub data Tally { delivered: Size, bruised: Size, sunk: Size, to_go: Size }
+// A bruised fish is also under one of the other four headings.
+pub data Tally { delivered: Size, bruised: Size, sunk: Size, left_behind: Size, to_go: Size }
 
 // The pole meets the fish of `lot` at `point`, moving along the unit vector `direction`.
 pub data Push { lot: Size, point: Vector, direction: Vector, speed: F64 }
@@ -68,7 +87,7 @@ pub fn Shift.new(seed: u64) -> Shift {
   Shift {
     lots: auction.sell_catch(seed),
     glaze: Glaze.new(),
-    steps_left: shift_steps,
+    trucks: timetable.draw(seed),
     trails: List.filled(catch_size, no_trail),
   }
 }
@@ -76,18 +95,20 @@ pub fn Shift.new(seed: u64) -> Shift {
 pub fn Shift.tally(self) -> Tally {
   claim result.delivered == @lots.count(fish => fish.status is :delivered)
   claim result.sunk == @lots.count(fish => fish.status is :sunk)
+  claim result.left_behind == @lots.count(fish => fish.status is :left_behind)
 
   // A bruise counts wherever the fish ends up.
   claim result.bruised == @lots.count(fish => fish.is_bruised)
 
   // No fish is counted twice, and none goes missing.
-  claim result.delivered + result.sunk + result.to_go == 40
+  claim result.delivered + result.sunk + result.left_behind + result.to_go == 40
 
   Tally {
     delivered: @lots.count(fish => fish.status is :delivered),
     bruised: @lots.count(fish => fish.is_bruised),
     sunk: @lots.count(fish => fish.status is :sunk),
-    to_go: @lots.count(fish => fish.status is :waiting | :on_dock),
+    left_behind: @lots.count(fish => fish.status is :left_behind),
+    to_go: @lots.count(fish => fish.is_to_go()),
   }
 }
 
@@ -98,11 +119,17 @@ pub proof fn tally_never_drops(before: Shift, after: Shift) {
   claim after.tally().delivered >= before.tally().delivered
   claim after.tally().bruised >= before.tally().bruised
   claim after.tally().sunk >= before.tally().sunk
+  claim after.tally().left_behind >= before.tally().left_behind
 }
 
-pub fn Shift.seconds_left(self) -> Int { @steps_left.ceil_div(steps_per_second) }
+pub fn Shift.truck(self, bay: Bay) -> Truck { @trucks[Int(bay)] }
 
-pub fn Shift.is_over(self) -> Bool { @steps_left == 0 or @tally().to_go == 0 }
+// The bays whose trucks haven't left.
+pub fn Shift.open_bays(self) -> List<Bay> { Bay.all.filter(bay => not @truck(bay).has_left) }
+
+pub fn Shift.next_due(self) -> Bay? { @open_bays().min_by(bay => @truck(bay).steps_left) }
+
+pub fn Shift.is_over(self) -> Bool { @trucks.all(truck => truck.has_left) }
 
 pub fn Shift.call_next(edit self) { @call = auction.next_call(@lots, @call) }
 
@@ -110,12 +137,10 @@ pub fn Shift.push(edit self, push: Push) {
   require push.lot < @lots.size and @lots[push.lot].status is :on_dock
 
   // A push does the same thing to the same body, whatever its number and the rest of the morning.
-  claim if @steps_left > 0 {
-    identical(
-      @lots[push.lot].body,
-      (old @lots)[push.lot].body.after_push(push.point, push.direction, push.speed),
-    )
-  }
+  claim identical(
+    @lots[push.lot].body,
+    (old @lots)[push.lot].body.after_push(push.point, push.direction, push.speed),
+  )
 
   // The pole touches just one fish, and never bruises it.
   claim every lot, fish in @lots {
@@ -123,7 +148,6 @@ pub fn Shift.push(edit self, push: Push) {
       and (lot == push.lot or identical(fish.body, (old @lots)[lot].body))
   }
 
-  if @steps_left == 0 { return }
   before = @lots[push.lot].body
   @lots[push.lot].body.push(push.point, push.direction, push.speed)
 
@@ -131,23 +155,46 @@ pub fn Shift.push(edit self, push: Push) {
   if @lots[push.lot].body != before { @trails[push.lot] = no_trail }
 }
 
+// The fish move first, so one that arrives in a truck's last step counts.
 pub fn Shift.step(edit self) {
-  // A fish that has come to rest in its bay in time is never left uncounted.
-  claim if old @steps_left > 0 {
-    every fish in @lots { not (fish.status is :on_dock and rests_in_its_bay(fish)) }
+  @move_fish()
+  for bay in Bay.all { @run_clock(bay) }
+}
+
+pub fn Shift.send_trucks_off(edit self) {
+  for bay in Bay.all { @send_off(bay) }
+}
+
+fn Shift.run_clock(edit self, bay: Bay) {
+  if @truck(bay).has_left { return }
+  @trucks[Int(bay)].steps_left -= 1
+  is_awaiting_fish = @lots.any(fish => fish.bay == bay and fish.is_to_go())
+  if @truck(bay).steps_left == 0 or not is_awaiting_fish { @send_off(bay) }
+}
+
+fn Shift.send_off(edit self, bay: Bay) {
+  before = copy @lots
+  for edit fish in @lots {
+    if fish.bay != bay { continue }
+    fish.settle()  // The pole may have stopped it dead in its bay since the last step.
+    if fish.is_to_go() { fish.status = :left_behind }
   }
+
+  lay_trails(before, @lots, edit @trails, edit @glaze)
+  @trucks[Int(bay)].has_left = true
+  if @call == bay { @call = none }
+}
+
+fn Shift.move_fish(edit self) {
+  // A fish that has come to rest in its bay in time is never left uncounted.
+  claim every fish in @lots { not (fish.status is :on_dock and rests_in_its_bay(fish)) }
 
   // A fish glazes the floor that it uncovers, whether it slides, is knocked, sinks or is hauled
   // off.
-  claim if old @steps_left > 0 {
-    every lot, fish in @lots { has_laid_trail((old @lots)[lot], fish, old @glaze, @glaze) }
-  }
+  claim every lot, fish in @lots { has_laid_trail((old @lots)[lot], fish, old @glaze, @glaze) }
 
   // A fish's hardest knock on the curbs and carts is judged, wherever it happens.
   claim after collisions.bounce_off_solids(_) returned speed { Tuna.take_knock(_, speed) called }
-
-  if @steps_left == 0 { return }
-  @steps_left -= 1
 
   before = copy @lots
   auction.bring_out_next(edit @lots, @call)

@@ -41,20 +41,20 @@ test "a fish that stops in its bay counts once, however long we wait" {
   var morning = shift_with([lying(:three, 44.0, 10.0)])
   shove(edit morning, 0, east, 39.0)
   wait(edit morning, each(0, 1000))
-  expect morning.tally() == Tally { delivered: 1, bruised: 0, sunk: 0, to_go: 39 }
+  expect morning.tally() == Tally { delivered: 1, bruised: 0, sunk: 0, left_behind: 0, to_go: 39 }
 }
 
 test "a delivered fish is out of the way of the next" {
   var morning = shift_with([lying(:three, 64.0, 10.0), lying(:three, 44.0, 10.0)])
   shove(edit morning, 1, east, 39.0)
-  expect morning.tally() == Tally { delivered: 2, bruised: 0, sunk: 0, to_go: 38 }
+  expect morning.tally() == Tally { delivered: 2, bruised: 0, sunk: 0, left_behind: 0, to_go: 38 }
 }
 
 test "a fish that stops in another buyer's bay stays there, uncounted" {
   var morning = shift_with([lying(:four, 44.0, 10.0)])
   shove(edit morning, 0, east, 39.0)
   expect morning.lots[0].body.is_inside(Bay.three.area)
-  expect morning.tally() == Tally { delivered: 0, bruised: 0, sunk: 0, to_go: 40 }
+  expect morning.tally() == Tally { delivered: 0, bruised: 0, sunk: 0, left_behind: 0, to_go: 40 }
 }
 
 test "on a glazed lane, the same shove shoots through the bay and into the harbor" {
@@ -66,7 +66,7 @@ test "on a glazed lane, the same shove shoots through the bay and into the harbo
   }
 
   shove(edit morning, 0, east, 39.0)
-  expect morning.tally() == Tally { delivered: 0, bruised: 0, sunk: 1, to_go: 39 }
+  expect morning.tally() == Tally { delivered: 0, bruised: 0, sunk: 1, left_behind: 0, to_go: 39 }
 }
 
 test "a fish goes farther on the trail of an earlier one" {
@@ -161,7 +161,7 @@ test "a cart stops a slow fish unharmed, and bruises a fast one, which still cou
   (speed, bruised) = each((30.0, 0), (36.0, 1))
   var morning = shift_with([lying(:two, 47.0, 22.0, pi / 2.0)])
   shove(edit morning, 0, north, speed)
-  expect morning.tally() == Tally { delivered: 1, bruised, sunk: 0, to_go: 39 }
+  expect morning.tally() == Tally { delivered: 1, bruised, sunk: 0, left_behind: 0, to_go: 39 }
 }
 
 test "a hard crash bruises both fish" {
@@ -184,7 +184,7 @@ test "each cart on the south side stops a slow fish unharmed, and bruises a fast
   (strength, bruised) = each((6, 0), (8, 1))
   var morning = shift_with([each(lying(:five, 39.0, 26.0), lying(:four, 63.0, 26.0))])
   push_south(edit morning, :middle, strength)
-  expect morning.tally() == Tally { delivered: 1, bruised, sunk: 0, to_go: 39 }
+  expect morning.tally() == Tally { delivered: 1, bruised, sunk: 0, left_behind: 0, to_go: 39 }
 }
 
 test "a tail that's swung into another fish bruises both if it's fast, and neither if it's slow" {
@@ -208,7 +208,7 @@ fn check_knock(edit rng: Rng, knock: Knock) {
   if (knock.speed - 10.0).abs() < 0.001 { return }
 
   var morning = cleared_dock(), lots = List.filled_by(40, lot => lot)
-  morning.steps_left = rng.between(1, shift_steps)
+  for edit truck in morning.trucks { truck.steps_left = rng.between(1, truck.steps_left) }
   rng.shuffle(edit lots)
   for index, placed in knock.fish {
     (bay, is_bruised) = (Bay.all[rng.below(5)], rng.chance(0.2))
@@ -275,7 +275,7 @@ test "two fish whose tail fins cross knock each other" {
 test "a bruised fish that falls into the harbor is listed under both headings" {
   var morning = shift_with([Tuna { ..lying(:one, 65.0, 22.0), is_bruised: true }])
   shove(edit morning, 0, east, 40.0)
-  expect morning.tally() == Tally { delivered: 0, bruised: 1, sunk: 1, to_go: 39 }
+  expect morning.tally() == Tally { delivered: 0, bruised: 1, sunk: 1, left_behind: 0, to_go: 39 }
 }
 
 test "one fish can knock another into its bay" {
@@ -284,12 +284,12 @@ test "one fish can knock another into its bay" {
   expect morning.lots[1].status is :delivered
 }
 
-test "a fish that's still sliding when the trucks leave is too late" {
+test "a fish that's still sliding when its truck leaves is too late" {
   var morning = shift_with([lying(:three, 44.0, 10.0)])
-  morning.steps_left = 160
+  morning.trucks[Int(Bay.three)].steps_left = 160
   shove(edit morning, 0, east, 39.0)
   expect morning.lots[0].body.is_inside(Bay.three.area)
-  expect morning.is_over() and morning.tally().delivered == 0
+  expect morning.truck(:three).has_left and morning.tally().delivered == 0
 }
 
 // Has the porter push the fish of `lot` from the west, and returns its body once it has stopped.
@@ -375,4 +375,109 @@ test "the call returns to any as the buyer's last fish comes out" {
   }
 
   expect morning.call is none and clear_a_mark(edit morning).size == 1
+}
+
+// Buyers 5, 1, 4, 2 and 3 are due out in that order, and every fish weighs 160 kg. The clocks have
+// run for `steps`, but all the fish are still in the hall. Lots 0 to 7 are buyer 1's, and so on.
+fn timed_shift(steps: Size) -> Shift {
+  var morning = Shift.new(1)
+  for index, minutes in [6, 10, 12, 8, 4] {
+    morning.trucks[index].steps_left = minutes * 6000 - steps
+  }
+
+  for lot, edit fish in morning.lots {
+    fish = Tuna { ..lying(Bay.all[lot / 8], 16.0, 13.0), status: :waiting }
+  }
+
+  morning
+}
+
+// Buyer 5's eighth fish, which is lot 39, lies in its bay and has yet to be counted.
+fn with_seven_delivered(steps: Size) -> Shift {
+  var morning = timed_shift(steps)
+  morning.lots[39] = lying(:five, 39.0, 34.0)
+  for lot in 32..39 {
+    morning.lots[lot] = Tuna { ..morning.lots[39], status: :delivered }
+  }
+
+  morning
+}
+
+test "if I do nothing, each truck leaves its eight behind at its time, to the hundredth" {
+  var morning = timed_shift(0)
+  wait(edit morning, 12_000)
+  for gone, bay in [Bay.five, :one, :four, :two, :three] {
+    expect morning.next_due() == bay and morning.truck(bay).seconds_left() == 120
+    wait(edit morning, 11_999)
+    expect morning.tally().left_behind == 8 * gone and morning.tally().to_go == 40 - 8 * gone
+    expect not morning.is_over()
+    morning.step()
+    expect morning.truck(bay).has_left
+    expect morning.tally().left_behind == 8 * gone + 8 and morning.tally().to_go == 32 - 8 * gone
+    expect morning.lots.all(fish => fish.bay != bay or fish.status is :left_behind)
+  }
+
+  expect morning.is_over()
+}
+
+test "a truck leaves as its eighth fish is delivered or falls in, and nothing happens at its time" {
+  var morning = with_seven_delivered(14_949)
+  morning.lots[39].body.middle.x = each(39.0, 75.0)
+  morning.step()
+  expect morning.truck(:five) == Truck { steps_left: 9050, has_left: true }
+
+  before = copy morning
+  wait(edit morning, 10_000)
+  expect morning.truck(:five) == before.truck(:five) and morning.tally() == before.tally()
+}
+
+test "a fish that stops in its truck's last hundredth counts, and one that needs another doesn't" {
+  // Dry concrete takes 0.14 off its speed in each step.
+  (speed, status) = each((0.1, tuna.Status.delivered), (0.2, tuna.Status.left_behind))
+  var morning = with_seven_delivered(23_999)
+  morning.lots[39].body.velocity = east * speed
+  wait(edit morning, each(1, 100))
+  expect morning.truck(:five).has_left and morning.lots[39].status == status
+}
+
+test "a fish that falls in during its truck's last hundredth is in the harbor" {
+  var morning = with_seven_delivered(23_999)
+  morning.lots[39].body = Body { kilos: 160, middle: vec2(73.95, 22.0), velocity: east * 10.0 }
+  morning.step()
+  expect morning.truck(:five).has_left and morning.lots[39].status is :sunk
+}
+
+test "a fish that's at rest in its bay counts, even if the trucks are sent off before the next step" {
+  var morning = with_seven_delivered(6000)
+  morning.send_trucks_off()
+  expect morning.tally() == Tally { delivered: 8, bruised: 0, sunk: 0, left_behind: 32, to_go: 0 }
+}
+
+test "a fish that's hauled off keeps its bruise, and glazes just what a delivered one would" {
+  var hauled = timed_shift(23_999), delivered = timed_shift(0)
+  hauled.lots[39] = Tuna { ..lying(:five, 64.0, 10.0), is_bruised: true }
+  delivered.lots[16] = lying(:three, 64.0, 10.0)
+  if each(true, false) { hauled.step() } else { hauled.send_trucks_off() }
+  delivered.step()
+  expect hauled.lots[39].status is :left_behind and hauled.tally().bruised == 1
+  expect hauled.glaze == delivered.glaze and hauled.glaze.coats_at(vec2(64.0, 10.0)) == 1
+}
+
+test "a moving fish that's hauled off leaves one coat, as far as it had got" {
+  var morning = timed_shift(23_999)
+  morning.lots[39] = lying(:five, 50.0, 22.5)
+  morning.lots[39].body.velocity = east * 50.0
+  wait(edit morning, 100)
+  expect List.filled_by(7, x => morning.glaze.coats_at(vec2(F64(47 + x), 22.5)))
+    == [0, 1, 1, 1, 1, 1, 0]
+}
+
+test "a truck takes its buyer out of the call" {
+  var morning = timed_shift(23_998)
+  _ = calls_after(edit morning, 5)
+  morning.step()
+  expect morning.call == :five
+  morning.step()
+  expect morning.call is none
+  expect calls_after(edit morning, 5) == [:one, :two, :three, :four, none]
 }

@@ -5,7 +5,7 @@ import ./dock { Bay, Vector }
 // A knock at more than this many paces a second leaves a bruise.
 const bruising_speed = 10.0
 
-pub type Status = waiting | on_dock | delivered | sunk
+pub type Status = waiting | on_dock | delivered | sunk | left_behind
 
 // `bay` is the one whose number the fish carries.
 pub data Tuna { bay: Bay, body: Body, status: Status = :waiting, is_bruised: Bool = false }
@@ -31,13 +31,15 @@ pub fn Tuna.place(self) -> Vector? {
   if @status is :on_dock { @body.middle } else { none }
 }
 
+pub fn Tuna.is_to_go(self) -> Bool { @status is :waiting | :on_dock }
+
 // Decides whether a fish on the dock has been delivered, or has tipped into the harbor.
 pub fn Tuna.settle(edit self) {
   claim identical(self, Tuna { ..old self, status: @status })
   claim if old @status is :on_dock {
     (@status is :delivered) == rests_in_its_bay(self)
       and (@status is :sunk) == (has_passed_the_edge(self) and not rests_in_its_bay(self))
-      and @status is not :waiting
+      and @status is not :waiting | :left_behind
   } else {
     @status == old @status
   }

@@ -107,18 +107,22 @@ fn centered_line(runs: [Run]) {
 
 fn tally_line(morning: Shift) {
   tally = morning.tally()
-  seconds = morning.seconds_left()
-  centered_line([
-    Run { text: "Trucks leave in " },
-    Run {
-      text: clock(seconds).pad_end(8),
-      style: Style { bold: true, color: if seconds <= hurry_seconds { :red } else { :usual } },
-    },
-    Run { text: "Delivered {tally.delivered}   ", style: Style { color: :green } },
-    Run { text: "Bruised {tally.bruised}   ", style: Style { color: :magenta } },
-    Run { text: "Harbor {tally.sunk}   ", style: Style { color: :cyan } },
-    Run { text: "To go {tally.to_go}" },
-  ])
+  centered_line(
+    main_clock(morning) + [
+      Run { text: "Delivered {tally.delivered}  ", style: Style { color: :green } },
+      Run { text: "Bruised {tally.bruised}  ", style: Style { color: :magenta } },
+      Run { text: "Harbor {tally.sunk}  ", style: Style { color: :cyan } },
+      Run { text: "Left behind {tally.left_behind}  " },
+      Run { text: "To go {tally.to_go}" },
+    ]
+  )
+}
+
+fn main_clock(morning: Shift) -> List<Run> {
+  bay = morning.next_due() else return [Run { text: "Trucks all gone  " }]
+  seconds = morning.truck(bay).seconds_left()
+  style = Style { bold: true, color: if seconds <= hurry_seconds { :red } else { :usual } }
+  [Run { text: "Truck {bay.number} in " }, Run { text: clock(seconds).pad_end(7), style }]
 }
 
 fn pole_line(game: App) {

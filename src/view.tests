@@ -4,8 +4,8 @@ import ./players
 // A game on a screen with no terminal.
 type Sitting { game: App, session: ui.Session }
 
-fn Sitting.new() -> Sitting {
-  var sitting = Sitting { game: App.new(1), session: ui.Session.new((80, 24)) }
+fn Sitting.new(seed: u64 = 1) -> Sitting {
+  var sitting = Sitting { game: App.new(seed), session: ui.Session.new((80, 24)) }
   _ = sitting.screen()
   sitting
 }
@@ -36,9 +36,20 @@ fn Sitting.wait_ms(edit self, milliseconds: Int) {
   }
 }
 
-// The first three fish are out, and the pole is on one of 83 kg for bay 4.
-fn at_work() -> Sitting {
-  var sitting = Sitting.new()
+// Unlike `wait`, this draws no screens, so it can cover minutes.
+fn Sitting.skip(edit self, seconds: Int, beats: Int = 0) {
+  players.wait(edit @game, seconds * 25 + beats)
+}
+
+fn Sitting.line(edit self, row: Size) -> Text { "{@screen().lines()[row].trim()}" }
+
+// Buyers 5, 1, 4, 2 and 3 are due out in that order. The first three fish are for bays 5, 3 and 4,
+// and the second weighs 160 kg.
+const five_due_first: u64 = 131_938
+
+// The first three fish are out. With seed 1, the pole is on one of 83 kg for bay 4.
+fn at_work(seed: u64 = 1) -> Sitting {
+  var sitting = Sitting.new(seed)
   sitting.press("\r")
   sitting.wait(1)
   sitting
@@ -48,7 +59,9 @@ test "the screen has the clock, the tally and the fish in reach" {
   var sitting = at_work()
   sitting.wait(25)
   lines = sitting.screen().lines().map(line => "{line.trim()}")
-  expect lines[0] == "Trucks leave in 11:59   Delivered 0   Bruised 0   Harbor 0   To go 40"
+  first = players.order_due(1)[0]
+  expect lines[0]
+    == "Truck {first} in 3:59   Delivered 0  Bruised 0  Harbor 0  Left behind 0  To go 40"
   expect lines[22] == "Strength 5 ■■■■■···· at the middle   83 kg for bay 4"
 }
 
@@ -64,7 +77,9 @@ test "each heading shows its own count, on the top line and in the final tally" 
   expect sitting.screen()
     .lines()[0]
     .trim()
-    .ends_with(" Delivered {delivered}   Bruised {bruised}   Harbor {sunk}   To go {left}")
+    .ends_with(
+      " Delivered {delivered}  Bruised {bruised}  Harbor {sunk}  Left behind 0  To go {left}"
+    )
 
   sitting.press("pt")
   words = sitting.screen().words().list().join(" ")
@@ -158,7 +173,7 @@ test "a splash is announced and tallied, and then the keys are shown again" {
 test "the clock waits for the player to read the briefing" {
   var sitting = Sitting.new()
   sitting.wait(30)
-  expect sitting.screen().contains("Tuna on the Dock") and sitting.screen().contains("12:00")
+  expect sitting.screen().contains("Tuna on the Dock") and sitting.screen().contains(" in 4:00")
   expect sitting.screen().contains("enter start")
 }
 
@@ -238,12 +253,20 @@ test "once the trucks are sent off, a fish that was bound for the harbor changes
   expect sitting.game.shift == held and sitting.screen() == shown
 }
 
-test "the trucks leave after twelve minutes" {
-  var sitting = at_work()
-  for _ in 2..12 * 60 * 25 { sitting.game.beat() }
-  expect sitting.game.phase is :working and sitting.screen().contains("0:01")
+test "the main clock counts down to each truck in turn, and the last leaves after twelve minutes" {
+  expect players.order_due(five_due_first) == [5, 1, 4, 2, 3]
+  var sitting = at_work(five_due_first)
+  nothing_done = "Delivered 0  Bruised 0  Harbor 0"
+  sitting.skip(4 * 60, beats: -2)
+  expect sitting.line(0) == "Truck 5 in 0:01   {nothing_done}  Left behind 0  To go 40"
   sitting.wait(1)
-  expect sitting.screen().contains("The trucks have left") and sitting.screen().contains("0:00")
+  expect sitting.line(0) == "Truck 1 in 2:00   {nothing_done}  Left behind 8  To go 32"
+  sitting.skip(8 * 60, beats: -1)
+  expect sitting.line(0) == "Truck 3 in 0:01   {nothing_done}  Left behind 32  To go 8"
+  expect sitting.game.phase is :working
+  sitting.wait(1)
+  expect sitting.line(0) == "Trucks all gone  {nothing_done}  Left behind 40  To go 0"
+  expect sitting.screen().contains("The trucks have left")
 }
 
 test "the game waits while the window is too small" {
@@ -257,7 +280,7 @@ test "the game waits while the window is too small" {
   sitting.session.resize(each((80, 24), (81, 99), (237, 61)))
   expect sitting.screen().contains("No.4")
   sitting.wait(1)
-  expect sitting.game.shift.steps_left < held.steps_left
+  expect sitting.game.shift.truck(:one).steps_left < held.truck(:one).steps_left
 }
 
 test "q quits in a window of any size" {

@@ -34,7 +34,7 @@ fn main() {
   wait_for(terminal, edit screen, "Strength 9")
   wait_for(terminal, edit screen, "kg for bay")
   terminal.add(" ".bytes)
-  wait_for(terminal, edit screen, "11:5")
+  wait_for(terminal, edit screen, " in 3:5")
   terminal.add("qq".bytes)
 
   // Read to the end, since it can't end while the terminal's buffer is full.
