@@ -45,7 +45,7 @@ fn check_wild_play(seed: u64, whims: [Whim]) {
       game.beat()
       for fish in game.shift.lots.filter(lot => lot.status is :on_dock) {
         expect dock.floor.has(fish.body.middle) and fish.body.velocity.length() < 60.0
-        expect is_clear_of_solids(fish.body)
+        expect is_clear_of_solids(fish.body, game.shift.open_bays())
       }
     }
   }

@@ -14,28 +14,33 @@ const clearance = 0.01
 // that we've found take three bounces.
 const max_bounces = 8
 
+// `bay` is that of a cart, and none for a curb.
+data Solid { area: Rect, bay: Bay? = none }
+
 // Each solid goes on far beyond the scene, so that the nearest way out is never through its back.
 // The curbs end at the water, and the carts of bays 1 to 3 are behind the north one.
 const solids = [
-  Rect(-100.0, -100.0, dock.quay.right, dock.floor.top),
-  Rect(-100.0, -100.0, dock.floor.left, dock.quay.bottom),
-  Rect { ..Bay.four.cart, bottom: 200.0 },
-  Rect { ..Bay.five.cart, bottom: 200.0 },
+  Solid { area: Rect(-100.0, -100.0, dock.quay.right, dock.floor.top) },
+  Solid { area: Rect(-100.0, -100.0, dock.floor.left, dock.quay.bottom) },
+  Solid { area: Rect { ..Bay.four.cart, bottom: 200.0 }, bay: :four },
+  Solid { area: Rect { ..Bay.five.cart, bottom: 200.0 }, bay: :five },
 ]
 
 // `normal` is the way that the fish has to move, by `depth`, to be clear.
 data Contact { point: Vector, normal: Vector, depth: F64 }
 
-// Returns the speed of the hardest knock, which is 0 if there was none.
-pub fn bounce_off_solids(edit fish: Body) -> F64 {
+// Returns the speed of the hardest knock, which is 0 if there was none. Only the open bays still
+// have their carts.
+pub fn bounce_off_solids(edit fish: Body, open_bays: [Bay]) -> F64 {
   claim fish.kilos == old fish.kilos
 
   var hardest = 0.0
   for solid in solids {
-    if (solid.nearest(fish.middle) - fish.middle).length() > fish.length() { continue }
+    if solid.bay is some(bay) and not open_bays.has(bay) { continue }
+    if (solid.area.nearest(fish.middle) - fish.middle).length() > fish.length() { continue }
 
     for _ in 0..max_bounces {
-      contacts = contacts_with(solid, fish.outline())
+      contacts = contacts_with(solid.area, fish.outline())
       deepest = contacts.max_by(contact => contact.depth) else break
       hardest = max(hardest, bounce(edit fish, deepest))
     }

@@ -9,8 +9,8 @@ const samples_per_side = 80
 // These end where the water starts.
 pub const curbs = [Rect(0.0, 0.0, 75.0, 6.0), Rect(0.0, 0.0, 5.0, 39.0)]
 
-pub fn is_clear_of_solids(fish: Body) -> Bool {
-  not curbs.any(curb => overlaps(fish, curb)) and not Bay.all.any(bay => overlaps(fish, bay.cart))
+pub fn is_clear_of_solids(fish: Body, open_bays: [Bay] = Bay.all) -> Bool {
+  not curbs.any(curb => overlaps(fish, curb)) and not open_bays.any(bay => overlaps(fish, bay.cart))
 }
 
 fn overlaps(fish: Body, solid: Rect) -> Bool {

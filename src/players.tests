@@ -19,7 +19,7 @@ pub fn wait_for_calm(edit game: App) {
 }
 
 // Holds each key until the spot is near, and then taps.
-fn go_to(edit game: App, spot: Vector) {
+pub fn go_to(edit game: App, spot: Vector) {
   for direction in Direction.all {
     while game.phase is :working {
       paces = (spot - game.porter.position).dot(direction.pace)

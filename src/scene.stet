@@ -41,7 +41,7 @@ pub fn paint(edit canvas: Picture, morning: Shift, player: Porter) {
   // The waves move with the clock.
   seconds = morning.next_due().map(bay => morning.truck(bay).seconds_left()) else 0
   canvas.shade(whole_scene, point => ground_ink(point, morning.glaze, seconds))
-  for bay in Bay.all {
+  for bay in morning.open_bays() {
     paint_bay(edit canvas, bay)
     load = morning.lots.count(fish => fish.bay == bay and fish.status is :delivered)
     paint_cart(edit canvas, bay, load)

@@ -136,9 +136,9 @@ test "the concrete ends at the curbs and the edge, and no water is drawn where a
 
 // The striped rim is only paint, except where it caps the end of a curb. The south carts run off
 // the picture.
-fn looks_solid(point: Vector, ice: Glaze) -> Bool {
+fn looks_solid(point: Vector, ice: Glaze, open_bays: [Bay]) -> Bool {
   is_behind_a_curb = point.x <= floor.left or point.y <= floor.top
-  Bay.all.any(bay => bay.cart.has(vec2(point.x, min(point.y, whole_scene.bottom))))
+  open_bays.any(bay => bay.cart.has(vec2(point.x, min(point.y, whole_scene.bottom))))
     or (is_behind_a_curb and ground_ink(point, ice, 0) is not :water | :wave)
 }
 
@@ -155,16 +155,17 @@ test "wherever a fish lies, it's only knocked by what's drawn there" (
   seed: u64,
 ) {
   var rng = random.new(seed)
+  open_bays = each(copy Bay.all[..], Bay.all.filter(_ => rng.chance(0.5)))
   (ice, heading) = (Glaze.new(), F64(rng.below(360)).to_radians())
   for x in 5..74 by 2 {
     for y in 7..38 by 2 {
       fish = Body { kilos, middle: vec2(F64(x) + rng.float(), F64(y) + rng.float()), heading }
       var bounced = copy fish
-      _ = collisions.bounce_off_solids(edit bounced)
+      _ = collisions.bounce_off_solids(edit bounced, open_bays)
 
       // A lighter graze could fall between two of the points.
       if (bounced.middle - fish.middle).length() > 0.05 {
-        expect points_on_skin(fish).any(point => looks_solid(point, ice))
+        expect points_on_skin(fish).any(point => looks_solid(point, ice, open_bays))
       }
     }
   }
@@ -196,8 +197,7 @@ test "after a morning's work, the floor shows each thickness of glaze where it l
   // This porter stands at the west end, out of the way.
   paint(edit canvas, game.shift, Porter.new())
   for pixel in pixels_of(canvas) {
-    is_on_a_line = Bay.all.any(bay => pixel.shows(bay_ink(bay)))
-    if floor.has(pixel.center) and pixel.center.x > 12.0 and not is_on_a_line {
+    if floor.has(pixel.center) and pixel.center.x > 12.0 {
       coats = game.shift.glaze.coats_at(pixel.center)
       expect pixel.shows(inks_by_coats[coats])
       seen.add(coats)
@@ -298,5 +298,30 @@ test "a cart holds one fish for each of its buyer's deliveries" {
     strip = Rect { ..bay.cart, top: bay.cart.top + 1.0, bottom: bay.cart.top + 2.0 }
     expect loaded.count(pixel => strip.has(pixel.center))
       == morning.lots.count(fish => fish.bay == bay and fish.status is :delivered)
+  }
+}
+
+test "a cart and its bay's lines go with the truck, and leave the curb or open water" {
+  var morning = Shift.new(1)
+  for gone in 1..=5 {
+    while morning.open_bays().size > 5 - gone { morning.step() }
+    var canvas = Picture.new(80, 21, :street)
+    paint(edit canvas, morning, Porter.new())
+    pixels = pixels_of(canvas)
+    for bay in Bay.all {
+      has_left = morning.truck(bay).has_left
+      expect pixels.any(pixel => pixel.shows(bay_ink(bay))) != has_left
+      with_wheels = Rect { ..bay.cart, left: bay.cart.left - 1.0, right: bay.cart.right + 1.0 }
+      is_bare = pixels.filter(pixel => with_wheels.has(pixel.center)).all(pixel => {
+        match pixel.center.y.to_int_clamped() {
+          0..=4 => pixel.shows(:street)
+          5 => pixel.shows(:timber)
+          38 => pixel.shows(:stripe) or pixel.shows(:street)
+          else => pixel.shows(:water) or pixel.shows(:wave)
+        }
+      })
+
+      expect is_bare == has_left
+    }
   }
 }

@@ -194,9 +194,10 @@ fn Shift.move_fish(edit self) {
   claim every lot, fish in @lots { has_laid_trail((old @lots)[lot], fish, old @glaze, @glaze) }
 
   // A fish's hardest knock on the curbs and carts is judged, wherever it happens.
-  claim after collisions.bounce_off_solids(_) returned speed { Tuna.take_knock(_, speed) called }
+  claim after collisions.bounce_off_solids(_, _) returned speed { Tuna.take_knock(_, speed) called }
 
   before = copy @lots
+  open_bays = @open_bays()
   auction.bring_out_next(edit @lots, @call)
   for lot, edit fish in @lots { slide(edit fish, @trails[lot], @glaze) }
   bounce_off_each_other(edit @lots)
@@ -211,7 +212,7 @@ fn Shift.move_fish(edit self) {
 
     // The curbs come last, since one fish can press another into them.
     if fish.status is :on_dock {
-      fish.take_knock(collisions.bounce_off_solids(edit fish.body))
+      fish.take_knock(collisions.bounce_off_solids(edit fish.body, open_bays))
     }
 
     fish.settle()

@@ -101,7 +101,7 @@ test "a fish that's knocked away by another leaves no holes in its trail" {
 fn stop_with_no_trail(take fish: Body, floor: Glaze) -> Body {
   while not fish.is_at_rest() and not dock.is_past_edge(fish.middle) {
     fish.slide(floor.friction_under(fish.middle), 0.01)
-    _ = collisions.bounce_off_solids(edit fish)
+    _ = collisions.bounce_off_solids(edit fish, Bay.all)
   }
 
   fish
@@ -480,4 +480,14 @@ test "a truck takes its buyer out of the call" {
   morning.step()
   expect morning.call is none
   expect calls_after(edit morning, 5) == [:one, :two, :three, :four, none]
+}
+
+test "a push that cart 5 would stop with a bruise goes into the harbor once its truck has left" {
+  has_left = each(false, true)
+  var morning = timed_shift(if has_left { 23_999 } else { 0 })
+  morning.lots[0] = lying(:three, 39.0, 26.0)
+  morning.step()
+  push_south(edit morning, :middle, 8)
+  expect morning.lots[0].status == if has_left { :sunk } else { :on_dock }
+  expect morning.lots[0].is_bruised != has_left
 }

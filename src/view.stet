@@ -3,7 +3,6 @@ import extra/term_ui as ui
 import extra/tui { Frame, Key, Run, Style }
 import ./app { App }
 import ./dialogs
-import ./dock { Bay }
 import ./news { Event }
 import ./picture { Picture }
 import ./porter { Direction, Porter, max_strength }
@@ -140,7 +139,7 @@ fn pole_line(game: App) {
 fn target_text(morning: Shift, player: Porter) -> Text {
   push = player.line_up(morning.lots) else return "No fish at the end of your pole."
   fish = morning.lots[push.lot]
-  remark = match Bay.all.first_where(bay => bay.area.has(fish.body.middle)) {
+  remark = match morning.open_bays().first_where(bay => bay.area.has(fish.body.middle)) {
     _ if not fish.body.is_at_rest() => ", moving"
     some(bay) if bay == fish.bay => ", not all the way in"
     some(_) => ", in the wrong bay"

@@ -269,6 +269,17 @@ test "the main clock counts down to each truck in turn, and the last leaves afte
   expect sitting.screen().contains("The trucks have left")
 }
 
+test "a fish is in the wrong bay only while that bay is there" {
+  var sitting = at_work(five_due_first)
+  whim = players.Whim { fish: 2, east: -6, south: -1, aim: :middle, strength: 9, beats: 0 }
+  players.act_on(edit sitting.game, whim)
+  players.wait_for_calm(edit sitting.game)
+  players.go_to(edit sitting.game, vec2(35.0, 34.0))
+  expect sitting.line(22).ends_with("230 kg for bay 4, in the wrong bay")
+  sitting.skip(4 * 60)
+  expect sitting.line(22).ends_with("230 kg for bay 4")
+}
+
 test "the game waits while the window is too small" {
   var sitting = at_work()
   held = copy sitting.game.shift
