@@ -7,6 +7,7 @@ import ./dock { Bay, Rect, Vector }
 import ./tuna { Tuna }
 
 pub const catch_size = 40
+pub const fish_per_buyer = catch_size / Bay.all.size
 
 // Fish are set down here, each mark in front of its own door.
 pub const marks: [Vector; 3] = [vec2(16.0, 13.0), vec2(16.0, 22.0), vec2(16.0, 31.0)]

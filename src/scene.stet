@@ -43,8 +43,7 @@ pub fn paint(edit canvas: Picture, morning: Shift, player: Porter) {
   canvas.shade(whole_scene, point => ground_ink(point, morning.glaze, seconds))
   for bay in morning.open_bays() {
     paint_bay(edit canvas, bay)
-    load = morning.lots.count(fish => fish.bay == bay and fish.status is :delivered)
-    paint_cart(edit canvas, bay, load)
+    paint_cart(edit canvas, bay, morning.account(bay).delivered)
   }
 
   push = player.line_up(morning.lots)

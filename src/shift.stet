@@ -3,6 +3,7 @@ import ./auction { catch_size }
 import ./collisions
 import ./dock { Bay, Vector }
 import ./glaze { Glaze, Trail, no_trail }
+import ./pay
 import ./timetable { Truck }
 import ./tuna { Tuna, has_passed_the_edge, rests_in_its_bay }
 
@@ -80,6 +81,16 @@ pub spec fn is_fair_change(before: [Tuna], after: [Tuna]) -> Bool {
 // A bruised fish is also under one of the other four headings.
 pub data Tally { delivered: Size, bruised: Size, sunk: Size, left_behind: Size, to_go: Size }
 
+// How one buyer's fish have fared. `pay` includes the tip.
+pub data Account {
+  delivered: Size,
+  bruised: Size,
+  sunk: Size,
+  left_behind: Size,
+  tip: Int,
+  pay: Int,
+}
+
 // The pole meets the fish of `lot` at `point`, moving along the unit vector `direction`.
 pub data Push { lot: Size, point: Vector, direction: Vector, speed: F64 }
 
@@ -121,6 +132,21 @@ pub proof fn tally_never_drops(before: Shift, after: Shift) {
   claim after.tally().sunk >= before.tally().sunk
   claim after.tally().left_behind >= before.tally().left_behind
 }
+
+pub fn Shift.account(self, bay: Bay) -> Account {
+  delivered = @lots.count(fish => fish.bay == bay and fish.status is :delivered)
+  tip = pay.tip(@truck(bay), delivered)
+  Account {
+    delivered,
+    bruised: @lots.count(fish => fish.bay == bay and fish.is_bruised),
+    sunk: @lots.count(fish => fish.bay == bay and fish.status is :sunk),
+    left_behind: @lots.count(fish => fish.bay == bay and fish.status is :left_behind),
+    tip,
+    pay: tip + @lots.sum(fish => if fish.bay == bay { pay.for_fish(fish) } else { 0 }),
+  }
+}
+
+pub fn Shift.pay(self) -> Int { Bay.all.sum(bay => @account(bay).pay) }
 
 pub fn Shift.truck(self, bay: Bay) -> Truck { @trucks[Int(bay)] }
 

@@ -417,34 +417,39 @@ test "if I do nothing, each truck leaves its eight behind at its time, to the hu
     expect morning.lots.all(fish => fish.bay != bay or fish.status is :left_behind)
   }
 
-  expect morning.is_over()
+  expect morning.is_over() and morning.pay() == 0
 }
 
 test "a truck leaves as its eighth fish is delivered or falls in, and nothing happens at its time" {
   var morning = with_seven_delivered(14_949)
-  morning.lots[39].body.middle.x = each(39.0, 75.0)
+  (x, tip, total) = each((39.0, 180, 1460), (75.0, 0, 960))
+  morning.lots[39].body.middle.x = x
   morning.step()
   expect morning.truck(:five) == Truck { steps_left: 9050, has_left: true }
+  expect morning.account(:five).tip == tip and morning.pay() == total
 
   before = copy morning
   wait(edit morning, 10_000)
   expect morning.truck(:five) == before.truck(:five) and morning.tally() == before.tally()
+  expect morning.pay() == total
 }
 
 test "a fish that stops in its truck's last hundredth counts, and one that needs another doesn't" {
   // Dry concrete takes 0.14 off its speed in each step.
-  (speed, status) = each((0.1, tuna.Status.delivered), (0.2, tuna.Status.left_behind))
+  (speed, status, total) =
+    each((0.1, tuna.Status.delivered, 1280), (0.2, tuna.Status.left_behind, 1120))
   var morning = with_seven_delivered(23_999)
   morning.lots[39].body.velocity = east * speed
   wait(edit morning, each(1, 100))
   expect morning.truck(:five).has_left and morning.lots[39].status == status
+  expect morning.account(:five).tip == 0 and morning.pay() == total
 }
 
 test "a fish that falls in during its truck's last hundredth is in the harbor" {
   var morning = with_seven_delivered(23_999)
   morning.lots[39].body = Body { kilos: 160, middle: vec2(73.95, 22.0), velocity: east * 10.0 }
   morning.step()
-  expect morning.truck(:five).has_left and morning.lots[39].status is :sunk
+  expect morning.truck(:five).has_left and morning.lots[39].status is :sunk and morning.pay() == 960
 }
 
 test "a fish that's at rest in its bay counts, even if the trucks are sent off before the next step" {
@@ -490,4 +495,78 @@ test "a push that cart 5 would stop with a bruise goes into the harbor once its 
   push_south(edit morning, :middle, 8)
   expect morning.lots[0].status == if has_left { :sunk } else { :on_dock }
   expect morning.lots[0].is_bruised != has_left
+  expect morning.pay() == if has_left { -160 } else { 0 }
+}
+
+test "a delivery earns a coin a kilo, or half if it's bruised, and the harbor costs a coin a kilo" {
+  var morning = timed_shift(0)
+  for lot, (kilos, is_bruised, x, total) in [
+    (161, false, 64.0, 161),
+    (161, true, 64.0, 241),
+    (240, true, 75.0, 1),
+    (100, false, 75.0, -99),
+  ] {
+    morning.lots[16 + lot] = Tuna { ..lying(:three, x, 10.0), is_bruised }
+    morning.lots[16 + lot].body.kilos = kilos
+    morning.step()
+    expect morning.pay() == total
+  }
+}
+
+test "a tip is for whole seconds, and a bruise doesn't spoil it" {
+  (steps_early, tip) = each((99, 0), (100, 2), (199, 2), (200, 4))
+  var morning = with_seven_delivered(23_999 - steps_early)
+  morning.lots[39].is_bruised = true
+  morning.step()
+  expect morning.account(:five)
+    == Account { delivered: 8, bruised: 1, sunk: 0, left_behind: 0, tip, pay: 1200 + tip }
+}
+
+// A plain model of the timetable and the pay, which keeps a purse and one clock for the morning.
+type Ledger {
+  now: Int = 0,
+  purse: Int = 0,
+  due: List<Int>,
+  aboard: [Int; 5] = [0; 5],
+  lost: [Int; 5] = [0; 5],
+}
+
+fn Ledger.record(edit self, fish: Tuna, is_delivered: Bool) {
+  (buyer, kilos) = (fish.bay.number - 1, fish.body.kilos)
+  if is_delivered {
+    @aboard[buyer] += 1
+    @purse += if fish.is_bruised { kilos / 2 } else { kilos }
+    if @aboard[buyer] == 8 { @purse += (@due[buyer] - @now) / 100 * 2 }
+  } else {
+    @lost[buyer] += 1
+    @purse -= kilos
+  }
+}
+
+fn Ledger.missing(self, bay: Bay) -> Int { 8 - @aboard[bay.number - 1] - @lost[bay.number - 1] }
+
+fn Ledger.is_open(self, bay: Bay) -> Bool { @now < @due[bay.number - 1] and @missing(bay) > 0 }
+
+test "whenever fish are delivered or lost, the trucks and the pay match a ledger" (seed: u64) {
+  var rng = random.new(seed), morning = Shift.new(seed)
+  for edit truck in morning.trucks { truck.steps_left /= 100 }
+  var ledger = Ledger { due: morning.trucks.map(truck => truck.steps_left) }
+  while not morning.is_over() {
+    ledger.now += 1
+    for edit fish in morning.lots {
+      if not fish.is_to_go() or not rng.chance(0.007) { continue }
+      is_delivered = rng.chance(0.9)
+      fish.body.middle = if is_delivered { fish.bay.area.center() } else { vec2(75.0, 22.0) }
+      fish.body.heading = if fish.bay is :one | :two { pi / 2.0 } else { 0.0 }
+      fish = Tuna { ..fish, status: :on_dock, is_bruised: rng.chance(0.3) }
+      fish.settle()  // Two may land in the same place in one step.
+      ledger.record(fish, is_delivered)
+    }
+
+    morning.step()
+    expect morning.pay() == ledger.purse
+    expect morning.open_bays() == Bay.all.filter(bay => ledger.is_open(bay))
+    expect morning.tally().left_behind
+      == Bay.all.sum(bay => if ledger.is_open(bay) { 0 } else { ledger.missing(bay) })
+  }
 }

@@ -62,6 +62,7 @@ test "the screen has the clock, the tally and the fish in reach" {
   first = players.order_due(1)[0]
   expect lines[0]
     == "Truck {first} in 3:59   Delivered 0  Bruised 0  Harbor 0  Left behind 0  To go 40"
+  expect lines[1].starts_with("Pay 0      Call any ")
   expect lines[22] == "Strength 5 ■■■■■···· at the middle   83 kg for bay 4"
 }
 
@@ -166,6 +167,7 @@ test "a splash is announced and tallied, and then the keys are shown again" {
   sitting.press("wawdwawd9 ")  // This goes between the carts of bays 4 and 5.
   sitting.wait(40)
   expect sitting.screen().contains("Splash! Buyer 4's") and sitting.screen().contains("Harbor 1")
+  expect sitting.line(1).contains("Pay -83 ")
   sitting.wait(50)
   expect sitting.screen().contains("arrows run") and sitting.screen().contains("To go 39")
 }
