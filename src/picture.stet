@@ -41,8 +41,15 @@ pub table Ink | color: u8 | glyph: Str {
   porter      | 196       | "@"
 }
 
-// Text that's printed over the pixels, in black on the ink's color.
-data Label { column: Int, row: Int, text: Text, ink: Ink }
+// Text that's printed over the pixels, in black on the ink's color. An urgent one is in white on
+// dark red.
+data Label { column: Int, row: Int, text: Text, ink: Ink, is_urgent: Bool }
+
+fn Label.style(self, has_color: Bool) -> Style {
+  if not has_color { return Style { reverse: true, bold: @is_urgent } }
+  (color, background): (u8, u8) = if @is_urgent { (231, 88) } else { (16, @ink.color) }
+  Style { color: :numbered(color), background: :numbered(background), bold: true }
+}
 
 // `scale` is the number of pixels in a pace.
 pub type Picture { pub readonly scale: F64, pixels: List<List<Ink>>, labels: List<Label> }
@@ -88,9 +95,9 @@ pub fn Picture.line(edit self, from: Vector, to: Vector, ink: Ink, spacing: Int 
   }
 }
 
-pub fn Picture.label(edit self, center: Vector, text: Str, ink: Ink) {
+pub fn Picture.label(edit self, center: Vector, text: Str, ink: Ink, is_urgent: Bool = false) {
   column = @pixel(center.x) - text.char_count() / 2
-  @labels.push(Label { column, row: @pixel(center.y) / 2, text, ink })
+  @labels.push(Label { column, row: @pixel(center.y) / 2, text, ink, is_urgent })
 }
 
 pub fn Picture.to_frame(self, has_color: Bool) -> Frame {
@@ -113,13 +120,7 @@ pub fn Picture.to_frame(self, has_color: Bool) -> Frame {
   }
 
   for label in @labels {
-    style = if has_color {
-      Style { color: :numbered(16), background: :numbered(label.ink.color), bold: true }
-    } else {
-      Style { reverse: true }
-    }
-
-    frame.put(label.column, label.row, label.text, style)
+    frame.put(label.column, label.row, label.text, label.style(has_color))
   }
 
   frame

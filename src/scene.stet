@@ -8,11 +8,15 @@ import ./news { Event }
 import ./picture { Ink, Picture }
 import ./porter { Porter }
 import ./shift { Push, Shift }
+import ./timetable { Truck }
 import ./tuna { Tuna }
 
 const whole_scene = Rect(0.0, 0.0, F64(dock.width), F64(dock.height))
 
 const ripple_beats = 14
+
+// A cart's sign stands out with this many seconds left.
+const urgent_seconds = 30
 
 // In a smaller picture, an eye would take up the whole head.
 const min_scale_for_eyes = 1.3
@@ -44,6 +48,7 @@ pub fn paint(edit canvas: Picture, morning: Shift, player: Porter) {
   for bay in morning.open_bays() {
     paint_bay(edit canvas, bay)
     paint_cart(edit canvas, bay, morning.account(bay).delivered)
+    paint_sign(edit canvas, bay, morning.truck(bay))
   }
 
   push = player.line_up(morning.lots)
@@ -112,8 +117,17 @@ fn paint_cart(edit canvas: Picture, bay: Bay, load: Size) {
   for x in [bay.cart.left - 1.0, bay.cart.right] {
     canvas.fill(Rect(x, bay.cart.top + 1.0, x + 1.0, bay.cart.bottom - 1.0), :wheel)
   }
+}
 
-  canvas.label(bay.cart.center(), " No.{bay.number} ", bay_ink(bay))
+fn paint_sign(edit canvas: Picture, bay: Bay, truck: Truck) {
+  is_urgent = truck.seconds_left() <= urgent_seconds
+  sign = if is_urgent {
+    "! No.{bay.number} {truck.clock()} !"
+  } else {
+    "No.{bay.number} {truck.clock().pad_start(5)}"
+  }
+
+  canvas.label(bay.cart.center(), sign, bay_ink(bay), is_urgent)
 }
 
 // Gives `ink_at` each place on the fish, in the terms of `Body.place_over`.

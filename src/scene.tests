@@ -87,7 +87,7 @@ fn pixels_of(canvas: Picture) -> List<Pixel> {
   pixels
 }
 
-test "each cart is behind its own bay, and shows that bay's number" {
+test "each cart is behind its own bay, and shows that bay's number and its truck's time" {
   index = each(0..5)
   bay = Bay.all[index]
   expect bay.number == index + 1 and bay.cart.center().x == bay.area.center().x
@@ -95,8 +95,36 @@ test "each cart is behind its own bay, and shows that bay's number" {
 
   screen = drawn(opening())
   (x, y) = (bay.cart.left.to_int_clamped(), bay.cart.center().y.to_int_clamped())
-  shown = List.filled_by(8, column => "{glyph_at(screen, x + column, y)}").join("")
-  expect shown == "{bay.number} No.{bay.number} {bay.number}"
+  shown = List.filled_by(10, column => "{glyph_at(screen, x - 1 + column, y)}").join("")
+  turn = players.order_due(1).find(bay.number) else panic("every buyer has a truck")
+  expect shown == "No.{bay.number} " + [" 4:00", " 6:00", " 8:00", "10:00", "12:00"][turn]
+}
+
+fn sign_of(morning: Shift, bay: Bay, take canvas: Picture, has_color: Bool) -> tui.Run {
+  paint(edit canvas, morning, Porter.new())
+  runs = canvas.to_frame(has_color).runs().flat_map(row => copy row)
+  runs.first_where(run => run.text.contains("No.{bay.number}")) else panic("the cart has no sign")
+}
+
+test "a cart's time stands out for its last thirty seconds, with color or without" {
+  (canvas, has_color) = (each_canvas(), each(false, true))
+  var morning = Shift.new(1)
+  due = morning.next_due() else panic("no truck has left")
+  for _ in 0..20_999 { morning.step() }
+  calm = Bay.all.map(bay => sign_of(morning, bay, canvas, has_color))
+  expect calm[Int(due)].text == "No.{due.number}  0:31"
+
+  for (steps, time) in [(1, "0:30"), (2999, "0:01")] {
+    for _ in 0..steps { morning.step() }
+    signs = Bay.all.map(bay => sign_of(morning, bay, canvas, has_color))
+    urgent =
+      signs.filter(sign => sign.text.contains("!") or calm.all(other => other.style != sign.style))
+    expect urgent.map(sign => sign.text) == ["! No.{due.number} {time} !"]
+    expect calm.all(other => other.style != urgent[0].style)
+    if has_color {
+      expect Bay.all.all(bay => stands_out(urgent[0].style.background, from: bay_ink(bay)))
+    }
+  }
 }
 
 // The centers of the pixel that's at `point` and of its eight neighbors.

@@ -10,6 +10,11 @@ pub data Truck { steps_left: Size, has_left: Bool = false }
 
 pub fn Truck.seconds_left(self) -> Int { @steps_left.ceil_div(steps_per_second) }
 
+pub fn Truck.clock(self) -> Text {
+  seconds = @seconds_left()
+  "{seconds / 60}:{(seconds % 60).zero_pad(2)}"
+}
+
 // Returns the trucks in the order of their bays.
 pub fn draw(seed: u64) -> [Truck; 5] {
   // The auction has the same seed, and this stream is independent of the one that it uses.

@@ -119,9 +119,10 @@ fn tally_line(morning: Shift) {
 
 fn main_clock(morning: Shift) -> List<Run> {
   bay = morning.next_due() else return [Run { text: "Trucks all gone  " }]
-  seconds = morning.truck(bay).seconds_left()
-  style = Style { bold: true, color: if seconds <= hurry_seconds { :red } else { :usual } }
-  [Run { text: "Truck {bay.number} in " }, Run { text: clock(seconds).pad_end(7), style }]
+  truck = morning.truck(bay)
+  is_near = truck.seconds_left() <= hurry_seconds
+  style = Style { bold: true, color: if is_near { :red } else { :usual } }
+  [Run { text: "Truck {bay.number} in " }, Run { text: truck.clock().pad_end(7), style }]
 }
 
 fn pole_line(game: App) {
@@ -156,5 +157,3 @@ fn news_line(recent: [Event]) {
     ui.label(key_help, style: muted, align: :center)
   }
 }
-
-fn clock(seconds: Int) -> Text { "{seconds / 60}:{(seconds % 60).zero_pad(2)}" }
