@@ -48,7 +48,9 @@ pub fn App.pause(edit self) {
 }
 
 pub fn App.send_trucks_off(edit self) {
+  were_open = @shift.open_bays()
   @shift.send_trucks_off()
+  @recent.append(news.departures(were_open, @shift))
   @phase = :finished
 }
 
@@ -66,8 +68,10 @@ pub fn App.beat(edit self) {
   @recent.retain(event => event.age < news_beats)
 
   before = @shift.lots
+  were_open = @shift.open_bays()
   for _ in 0..shift.steps_per_second / beats_per_second { @shift.step() }
   @recent.append(news.between(before, @shift.lots))
+  @recent.append(news.departures(were_open, @shift))
   if @shift.is_over() { @phase = :finished }
 }
 

@@ -1,8 +1,9 @@
-// What has just happened to a fish, for the player to be told.
+// What has just happened to a fish or a truck, for the player to be told.
 import ./dock { Bay, Vector }
+import ./shift { Account, Shift }
 import ./tuna { Tuna }
 
-pub type Kind = delivered | bruised | sunk
+pub type Kind = delivered | bruised | sunk | truck_left(Account)
 
 // `age` is in beats.
 pub data Event { kind: Kind, bay: Bay, place: Vector, age: Size = 0 }
@@ -30,10 +31,48 @@ fn change(before: Tuna, after: Tuna) -> Kind? {
   }
 }
 
-pub fn Event.headline(self) -> Text {
+pub fn departures(were_open: [Bay], morning: Shift) -> List<Event> {
+  were_open.filter(bay => morning.truck(bay).has_left).map(bay => {
+    Event { kind: :truck_left(morning.account(bay)), bay, place: bay.cart.center() }
+  })
+}
+
+// Names every truck that has just left, and then gives the latest news of a fish if there's room.
+pub fn summary(recent: [Event], columns: Size) -> Text? {
+  of_fish =
+    recent.last_where(event => event.kind is not :truck_left(_)).map(event => event.headline())
+  of_trucks = truck_news(recent) else return of_fish
+  if of_fish is some(latest) and of_trucks.size + 2 + latest.size <= columns {
+    return "{of_trucks}  {latest}"
+  }
+
+  of_trucks
+}
+
+// All five can leave together, and this is brief enough that they still fit on a line.
+fn truck_news(recent: [Event]) -> Text? {
+  gone = recent.filter(event => event.kind is :truck_left(_))
+  if gone.size <= 1 { return gone.first().map(event => event.headline()) }
+  notes = gone.filter_map(event => {
+    if event.kind is :truck_left(account) { "{event.bay.number}: {outcome(account)}" } else { none }
+  })
+
+  "Trucks gone! " + notes.join(", ")
+}
+
+fn outcome(account: Account) -> Text {
+  if account.left_behind > 0 { return "{account.left_behind} behind" }
+  if account.tip > 0 { "tip {account.tip}" } else { "no tip" }
+}
+
+fn Event.headline(self) -> Text {
   match @kind {
     :delivered => "Delivered! Buyer {@bay.number} hauls it aboard."
     :bruised => "Thud! Buyer {@bay.number}'s tuna is bruised."
     :sunk => "Splash! Buyer {@bay.number}'s tuna goes back to sea."
+    :truck_left(account) if account.left_behind > 0 =>
+      "Truck {@bay.number} leaves {account.left_behind} fish behind."
+    :truck_left(account) if account.tip > 0 => "Truck {@bay.number} leaves, and tips {account.tip}."
+    :truck_left(_) => "Truck {@bay.number} leaves, with no tip."
   }
 }

@@ -25,3 +25,36 @@ test "nothing is news twice" (status: tuna.Status, is_bruised: Bool) {
   fish = Tuna { ..sound, status, is_bruised }
   expect headlines(fish, fish).is_empty()
 }
+
+fn event(kind: Kind, bay: Bay) -> Event { Event { kind, bay, place: vec2(0.0, 0.0) } }
+
+fn departure(bay: Bay, tip: Int = 0, left_behind: Size = 0) -> Event {
+  delivered = 8 - left_behind
+  event(:truck_left(Account { delivered, bruised: 0, sunk: 0, left_behind, tip, pay: 0 }), bay)
+}
+
+test "a truck is named with its tip, or how many it left behind" {
+  expect summary([departure(:five, tip: 180)], 80) == "Truck 5 leaves, and tips 180."
+  expect summary([departure(:one, left_behind: 3)], 80) == "Truck 1 leaves 3 fish behind."
+  expect summary([departure(:two)], 80) == "Truck 2 leaves, with no tip."
+}
+
+test "no news of a fish hides a truck, and the latest shows beside it" {
+  var recent: List<Event> = [event(:delivered, :five), event(:sunk, :one)]
+  recent.insert(each(0..=2), departure(:five, tip: 1438))
+  expect summary(recent, 80)
+    == "Truck 5 leaves, and tips 1438.  Splash! Buyer 1's tuna goes back to sea."
+}
+
+test "trucks that leave together are all named" {
+  recent = [departure(:four, left_behind: 8), departure(:one), departure(:two, tip: 6)]
+  expect summary(recent, 80) == "Trucks gone! 4: 8 behind, 1: no tip, 2: tip 6"
+}
+
+test "however many trucks leave, the news fits in 80 columns" {
+  bays = Bay.all[..each(1..=5)]
+  latest = event(each(Kind.delivered, Kind.bruised, Kind.sunk), :one)
+  line =
+    summary(bays.map(bay => departure(bay, tip: 1438)) + [latest], 80) else panic("there's news")
+  expect line.size <= 80 and line.count("1438") == bays.size
+}

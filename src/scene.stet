@@ -63,13 +63,14 @@ pub fn paint(edit canvas: Picture, morning: Shift, player: Porter) {
   paint_porter(edit canvas, player.position, push?.point)
 }
 
-// A ring that spreads from where something has just happened.
+// A ring that spreads from where something has just happened to a fish.
 pub fn paint_ripple(edit canvas: Picture, event: Event) {
   if event.age >= ripple_beats { return }
   ink: Ink = match event.kind {
     :delivered => bay_ink(event.bay)
     :bruised => :bruise
     :sunk => :splash
+    :truck_left(_) => return
   }
 
   radius = 2.0 + F64(event.age) * 0.4

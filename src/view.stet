@@ -151,8 +151,8 @@ fn target_text(morning: Shift, player: Porter) -> Text {
 }
 
 fn news_line(recent: [Event]) {
-  if recent.last() is some(event) {
-    ui.label(event.headline(), style: strong, align: :center)
+  if news.summary(recent, min_columns) is some(summary) {
+    ui.label(summary, style: strong, align: :center)
   } else {
     ui.label(key_help, style: muted, align: :center)
   }

@@ -172,6 +172,29 @@ test "a splash is announced and tallied, and then the keys are shown again" {
   expect sitting.screen().contains("arrows run") and sitting.screen().contains("To go 39")
 }
 
+test "a full truck's tip is news for two seconds, beside the delivery that filled it" {
+  var sitting = at_work(five_due_first)
+  while not sitting.game.shift.truck(:five).has_left {
+    players.deliver_most_urgent(edit sitting.game)
+  }
+
+  tip = sitting.game.shift.truck(:five).steps_left / 100 * 2
+  for _ in 0..50 {
+    expect sitting.line(23)
+      == "Truck 5 leaves, and tips {tip}.  Delivered! Buyer 5 hauls it aboard."
+    sitting.wait(1)
+  }
+
+  expect sitting.line(23) == key_help
+}
+
+test "the news names all the trucks that are sent off" {
+  var sitting = at_work()
+  sitting.press("pt")
+  expect sitting.line(23)
+    == "Trucks gone! 1: 8 behind, 2: 8 behind, 3: 8 behind, 4: 8 behind, 5: 8 behind"
+}
+
 test "the clock waits for the player to read the briefing" {
   var sitting = Sitting.new()
   sitting.wait(30)
@@ -263,6 +286,8 @@ test "the main clock counts down to each truck in turn, and the last leaves afte
   expect sitting.line(0) == "Truck 5 in 0:01   {nothing_done}  Left behind 0  To go 40"
   sitting.wait(1)
   expect sitting.line(0) == "Truck 1 in 2:00   {nothing_done}  Left behind 8  To go 32"
+  expect sitting.line(23) == "Truck 5 leaves 8 fish behind."
+    and not sitting.screen().contains("No.5")
   sitting.skip(8 * 60, beats: -1)
   expect sitting.line(0) == "Truck 3 in 0:01   {nothing_done}  Left behind 32  To go 8"
   expect sitting.game.phase is :working
