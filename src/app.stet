@@ -19,6 +19,7 @@ pub type App {
   pub readonly shift: Shift,
   pub porter: Porter,
   pub readonly recent: List<Event> = [],  // oldest first
+  pub readonly best_pay: Int? = none,     // of the mornings that have finished
   seed: u64,
 }
   // Until the trucks leave, nothing that the player does takes back a delivery or any glaze.
@@ -38,7 +39,7 @@ pub fn App.new(seed: u64) -> App { App { shift: Shift.new(seed), porter: Porter.
 
 // Starts or resumes work. After a shift has finished, this starts the next morning's.
 pub fn App.start_work(edit self) {
-  if @phase is :finished { self = App.new(@seed +% 1) }
+  if @phase is :finished { self = App { ..App.new(@seed +% 1), best_pay: @best_pay } }
   @phase = :working
 }
 
@@ -51,6 +52,12 @@ pub fn App.send_trucks_off(edit self) {
   were_open = @shift.open_bays()
   @shift.send_trucks_off()
   @recent.append(news.departures(were_open, @shift))
+  @finish()
+}
+
+fn App.finish(edit self) {
+  pay = @shift.pay()
+  @best_pay = max(pay, @best_pay else pay)
   @phase = :finished
 }
 
@@ -72,7 +79,7 @@ pub fn App.beat(edit self) {
   for _ in 0..shift.steps_per_second / beats_per_second { @shift.step() }
   @recent.append(news.between(before, @shift.lots))
   @recent.append(news.departures(were_open, @shift))
-  if @shift.is_over() { @phase = :finished }
+  if @shift.is_over() { @finish() }
 }
 
 pub fn App.push(edit self) {

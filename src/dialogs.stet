@@ -3,7 +3,8 @@ import extra/term_ui as ui
 import extra/tui { Style }
 import ./app { App }
 import ./auction { catch_size }
-import ./shift { Tally }
+import ./dock { Bay }
+import ./shift { Account, Shift, Tally }
 
 const goal = "The auction is over, and forty frozen tuna have to reach their buyers before the "
   + "trucks leave. A fish counts when all of it comes to rest in the bay with its number. "
@@ -19,6 +20,11 @@ const controls = [
   ("tab", "aim at its middle to slide, or its tail to spin"),
   ("1 to 9", "choose how hard to push"),
   ("c", "call the next buyer, so only their fish come out"),
+]
+
+// Each column is as wide as its heading.
+const account_headings = [
+  "Buyer", "Delivered", "Bruised", "Harbor", "Left behind", "  Tip", "  Pay",
 ]
 
 pub fn is_any_pressed(keys: Str) -> Bool { keys.chars.any(key => ui.is_pressed(:char(key))) }
@@ -43,12 +49,18 @@ pub fn pause(edit game: App) {
 
 pub fn final_tally(edit game: App) {
   tally = game.shift.tally()
-  ui.dialog("tally", "The trucks have left", gap: 1, () => {
+  ui.dialog("tally", "The trucks have left", width: :fixed(68), gap: 1, () => {
     ui.column(() => {
       tally_row("Correct deliveries", tally.delivered)
       tally_row("Bruised fish", tally.bruised)
       tally_row("Shot into the harbor", tally.sunk)
       tally_row("Left behind", tally.left_behind)
+    })
+
+    list_accounts(game.shift)
+    ui.column(() => {
+      pay_row("Total pay", game.shift.pay())
+      if game.best_pay is some(best) { pay_row("Best morning", best) }
     })
 
     ui.text(verdict(tally))
@@ -57,6 +69,23 @@ pub fn final_tally(edit game: App) {
 }
 
 fn tally_row(title: Str, count: Size) { ui.label(title.pad_end(20) + "{count}".pad_start(3)) }
+
+fn pay_row(title: Str, coins: Int) { ui.label(title.pad_end(17) + "{coins}".pad_start(6)) }
+
+fn list_accounts(morning: Shift) {
+  ui.column(() => {
+    ui.label(account_headings.join("  "), style: Style { bold: true })
+    for bay in Bay.all {
+      Account { delivered, bruised, sunk, left_behind, tip, pay } = morning.account(bay)
+      var cells = List<Text>()
+      for column, number in [bay.number, delivered, bruised, sunk, left_behind, tip, pay] {
+        cells.push("{number}".pad_start(account_headings[column].size))
+      }
+
+      ui.label(cells.join("  "))
+    }
+  })
+}
 
 fn verdict(tally: Tally) -> Str {
   if tally.delivered == catch_size {

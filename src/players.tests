@@ -145,12 +145,15 @@ fn call_most_urgent(edit game: App) {
   while game.shift.call != wanted { game.call_next() }
 }
 
-// Sees a fish all the way to its bay before it starts on another.
+pub fn deliver(edit game: App, lot: Size) {
+  while game.shift.lots[lot].status is :on_dock { work_on(edit game, lot) }
+}
+
 pub fn deliver_most_urgent(edit game: App) {
   call_most_urgent(edit game)
   on_dock = List.filled_by(40, lot => lot).filter(lot => game.shift.lots[lot].status is :on_dock)
   if on_dock.min_by(lot => game.shift.truck(game.shift.lots[lot].bay).steps_left) is some(lot) {
-    while game.shift.lots[lot].status is :on_dock { work_on(edit game, lot) }
+    deliver(edit game, lot)
   } else {
     game.beat()
   }

@@ -1,5 +1,7 @@
 import vectors { vec2 }
+import ./pay
 import ./players
+import ./dock
 
 // A game on a screen with no terminal.
 type Sitting { game: App, session: ui.Session }
@@ -42,6 +44,18 @@ fn Sitting.skip(edit self, seconds: Int, beats: Int = 0) {
 }
 
 fn Sitting.line(edit self, row: Size) -> Text { "{@screen().lines()[row].trim()}" }
+
+// The lines that have text in the dialog's box, with one space between words.
+fn Sitting.dialog(edit self) -> List<Text> {
+  @screen().lines().filter_map(line => {
+    parts = line.split_text("│").list()
+    if parts.size == 3 and not parts[1].is_blank() {
+      parts[1].words().list().join(" ")
+    } else {
+      none
+    }
+  })
+}
 
 // Buyers 5, 1, 4, 2 and 3 are due out in that order. The first three fish are for bays 5, 3 and 4,
 // and the second weighs 160 kg.
@@ -205,12 +219,7 @@ test "the clock waits for the player to read the briefing" {
 test "the briefing shows whole at 80 by 24, and says how a fish fits a bay" {
   var sitting = Sitting.new()
   screen = sitting.screen()
-  inside = screen.lines().filter_map(line => {
-    parts = line.split_text("│").list()
-    if parts.size == 3 { "{parts[1]}" } else { none }
-  })
-
-  words = inside.join(" ").words().list().join(" ")
+  words = sitting.dialog().join(" ")
   expect screen.contains("Tuna on the Dock") and not screen.contains("…")
   expect words.starts_with("The auction is over") and words.ends_with("enter start · q quit")
   expect words.contains("fits a bay only lengthwise, so fish for bays 1 and 2 need a spin.")
@@ -255,7 +264,7 @@ test "the trucks can be sent off early, and the next morning starts afresh" {
   var sitting = at_work()
   sitting.press("wawdwawd9 ")
   sitting.wait(40)
-  sitting.press("pt")
+  sitting.press("cpt")
   for line in [
     "Correct deliveries    0",
     "Bruised fish          0",
@@ -267,6 +276,65 @@ test "the trucks can be sent off early, and the next morning starts afresh" {
 
   sitting.press("\r")
   expect sitting.game.phase is :working and sitting.game.shift == Shift.new(2)
+}
+
+test "the final tally shows whole, with a row for each buyer, the pay and the best so far" {
+  var sitting = at_work(five_due_first)
+  players.deliver(edit sitting.game, 1)
+  while sitting.game.shift.truck(:five).seconds_left() > 180 { sitting.game.beat() }
+  sitting.press("pt")
+  expect sitting.dialog() == [
+    "Correct deliveries 1",
+    "Bruised fish 0",
+    "Shot into the harbor 0",
+    "Left behind 39",
+    "Buyer Delivered Bruised Harbor Left behind Tip Pay",
+    "1 0 0 0 8 0 0",
+    "2 0 0 0 8 0 0",
+    "3 1 0 0 7 0 160",
+    "4 0 0 0 8 0 0",
+    "5 0 0 0 8 0 0",
+    "Total pay 160",
+    "Best morning 160",
+    "There'll be gaps on the menu tonight.",
+    "enter another morning · q quit",
+  ]
+
+  sitting.press("\rpt")
+  expect sitting.dialog()[10..12] == ["Total pay 0", "Best morning 160"]
+}
+
+test "the best can be below zero, until a morning beats it, however that ends" {
+  var sitting = at_work()
+  sitting.press("wawdwawd9 ")
+  sitting.wait(40)
+  sitting.press("pt")
+  expect sitting.dialog()[10..12] == ["Total pay -83", "Best morning -83"]
+
+  sitting.press("\r")
+  if each(true, false) { sitting.press("pt") } else { sitting.skip(12 * 60) }
+  expect sitting.dialog()[10..12] == ["Total pay 0", "Best morning 0"]
+}
+
+test "each buyer's row has that buyer's own counts, tip and pay" {
+  var sitting = at_work(), total = 0
+  sitting.game = players.mixed_morning()
+  while sitting.game.shift.open_bays().size > 1 { players.deliver_most_urgent(edit sitting.game) }
+  sitting.press("pt")
+  for bay in dock.Bay.all {
+    lots = sitting.game.shift.lots.filter(fish => fish.bay == bay)
+    delivered = lots.count(fish => fish.status is :delivered)
+    bruised = lots.count(fish => fish.is_bruised)
+    sunk = lots.count(fish => fish.status is :sunk)
+    tip = if delivered == 8 { sitting.game.shift.truck(bay).steps_left / 100 * 2 } else { 0 }
+    earned = tip + lots.sum(fish => pay.for_fish(fish))
+    expect sitting.dialog()[4 + bay.number]
+      == "{bay.number} {delivered} {bruised} {sunk} {8 - delivered - sunk} {tip} {earned}"
+    total += earned
+  }
+
+  expect sitting.dialog().has("Total pay {total}")
+  expect dock.Bay.all.any(bay => sitting.game.shift.account(bay).tip > 0)
 }
 
 test "once the trucks are sent off, a fish that was bound for the harbor changes nothing" {
