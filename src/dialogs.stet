@@ -6,13 +6,18 @@ import ./auction { catch_size }
 import ./dock { Bay }
 import ./shift { Account, Shift, Tally }
 
-const goal = "The auction is over, and forty frozen tuna have to reach their buyers before the "
-  + "trucks leave. A fish counts when all of it comes to rest in the bay with its number. "
+const goal = "The auction is over, and forty frozen tuna have to reach their buyers. "
+  + "A fish counts when all of it comes to rest in the bay with its number. "
   + "It fits a bay only lengthwise, so fish for bays 1 and 2 need a spin."
 
 const advice = "The gray shape shows where a push would end on dry, open concrete. But each fish "
   + "glazes the floor, and ice carries the next one farther. Hard knocks bruise, and the harbor "
   + "keeps what it gets."
+
+const terms = "The trucks leave after 4, 6, 8, 10 and 12 minutes, as their carts show, or once "
+  + "all eight of their fish are delivered or sunk. Late fish are left behind. "
+  + "A delivery pays a coin a kilo, or half if it's bruised, and a fish in the harbor costs a coin "
+  + "a kilo. A full truck tips two coins for each whole second that it's early."
 
 const controls = [
   ("arrows, wasd", "tap to step, hold to run"),
@@ -30,9 +35,9 @@ const account_headings = [
 pub fn is_any_pressed(keys: Str) -> Bool { keys.chars.any(key => ui.is_pressed(:char(key))) }
 
 pub fn briefing(edit game: App) {
-  ui.dialog("briefing", "Tuna on the Dock", width: :fixed(68), gap: 1, () => {
-    ui.text(goal)
-    ui.text(advice)
+  ui.dialog("briefing", "Tuna on the Dock", width: :fixed(80), gap: 1, () => {
+    ui.text("{goal} {advice}")
+    ui.text(terms)
     list_controls()
     choices("enter start · q quit", edit game)
   })

@@ -216,13 +216,17 @@ test "the clock waits for the player to read the briefing" {
   expect sitting.screen().contains("enter start")
 }
 
-test "the briefing shows whole at 80 by 24, and says how a fish fits a bay" {
+test "the briefing shows whole at 80 by 24, and explains the bays, the timetable, C and the pay" {
   var sitting = Sitting.new()
   screen = sitting.screen()
   words = sitting.dialog().join(" ")
   expect screen.contains("Tuna on the Dock") and not screen.contains("…")
   expect words.starts_with("The auction is over") and words.ends_with("enter start · q quit")
   expect words.contains("fits a bay only lengthwise, so fish for bays 1 and 2 need a spin.")
+  expect words.contains("The trucks leave after 4, 6, 8, 10 and 12 minutes")
+  expect words.contains("c call the next buyer")
+  expect words.contains("pays a coin a kilo")
+    and words.contains("for each whole second that it's early.")
 }
 
 test "a pause holds the clock and a moving fish" {
