@@ -17,6 +17,25 @@ test "a careful player can deliver all forty with minutes to spare" {
   }
 }
 
+// The first seed that draws each of the 120 timetables.
+fn seeds_of_all_timetables() -> List<u64> {
+  var seeds = Map<List<Int>, u64>(), seed: u64 = 0
+  while seeds.size < 120 {
+    _ = seeds.get_or_insert(players.order_due(seed), seed)
+    seed += 1
+  }
+
+  seeds.values()
+}
+
+test "on every timetable, a careful player can fill each truck a minute early" {
+  set_time_limit(300s)
+  var game = started(each(seeds_of_all_timetables()))
+  play_carefully(edit game)
+  expect game.shift.tally().delivered == 40
+  expect Bay.all.all(bay => game.shift.truck(bay).seconds_left() > 60)
+}
+
 test "the same moves on the same catch always do the same thing" {
   var first = started(9), second = started(9)
   play_carefully(edit first)

@@ -87,7 +87,8 @@ fn skew(fish: Body, bay: Bay) -> F64 {
   if bay is :one | :two { fish.heading.cos().abs() } else { fish.heading.sin().abs() }
 }
 
-// Spins the fish if it's askew, and otherwise shoves it toward the middle of its bay.
+// Spins the fish if it's askew, and otherwise shoves it toward the middle of its bay. If even the
+// gentlest such push would sink a fish, it shoves this one away from the water instead.
 fn work_on(edit game: App, lot: Size) {
   fish = copy game.shift.lots[lot]
   to_bay = fish.bay.area.center() - fish.body.middle
@@ -98,9 +99,20 @@ fn work_on(edit game: App, lot: Size) {
     (Aim.middle, to_bay)
   }
 
+  line_up(edit game, lot, aim, direction)
+  if would_sink_a_fish(game) {
+    line_up(edit game, lot, :middle, dock.floor.center() - fish.body.middle)
+  }
+
+  game.push()
+  wait_for_calm(edit game)
+}
+
+fn line_up(edit game: App, lot: Size, aim: Aim, direction: Vector) {
+  fish = copy game.shift.lots[lot]
   if game.porter.aim != aim { game.porter.switch_aim() }
   go_to(edit game, best_spot(game, lot, aim, direction))
-  if game.phase is not :working { return }
+  if game.shift.lots[lot].status is not :on_dock { return }
 
   strengths: [Strength; 9] = [1, 2, 3, 4, 5, 6, 7, 8, 9]
   game.porter.strength = strengths.min_by(strength => {
@@ -113,8 +125,6 @@ fn work_on(edit game: App, lot: Size) {
   }) else panic("there are nine strengths")
 
   while game.porter.strength > 1 and would_sink_a_fish(game) { game.porter.strength -= 1 }
-  game.push()
-  wait_for_calm(edit game)
 }
 
 // The buyers' numbers, in the order that their trucks are due out.
