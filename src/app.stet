@@ -22,11 +22,21 @@ pub type App {
   pub readonly best_pay: Int? = none,     // of the mornings that have finished
   seed: u64,
 }
+  // The final tally is only shown once every truck has left.
+  claim if @phase is :finished { @shift.is_over() }
+
   // Until the trucks leave, nothing that the player does takes back a delivery or any glaze.
   claim every method {
     if old @phase is not :finished {
       shift.is_fair_change(old @shift.lots, @shift.lots)
         and glaze.is_nowhere_thinner(@shift.glaze, old @shift.glaze)
+    }
+  }
+
+  // Nor does it bring a truck back, or touch that buyer's fish.
+  claim every method {
+    if old @phase is not :finished {
+      every bay: Bay { shift.stays_gone(old @shift, @shift, bay) }
     }
   }
 
@@ -49,6 +59,7 @@ pub fn App.pause(edit self) {
 }
 
 pub fn App.send_trucks_off(edit self) {
+  if @phase is :finished { return }
   were_open = @shift.open_bays()
   @shift.send_trucks_off()
   @recent.append(news.departures(were_open, @shift))
@@ -56,6 +67,8 @@ pub fn App.send_trucks_off(edit self) {
 }
 
 fn App.finish(edit self) {
+  proved require @shift.is_over()
+
   pay = @shift.pay()
   @best_pay = max(pay, @best_pay else pay)
   @phase = :finished

@@ -40,6 +40,15 @@ pub fn has_fish_in_hall(lots: [Tuna], buyer: Bay) -> Bool {
 
 // A call is the buyer whose fish are to come out, or none for any buyer's.
 pub fn next_call(lots: [Tuna], call: Bay?) -> Bay? {
+  // It moves up to a buyer with fish in the hall, and passes over none.
+  spec from = call?.number else 0
+  claim if result is some(bay) { bay.number > from and has_fish_in_hall(lots, bay) }
+  claim every fish in lots {
+    if fish.status is :waiting and fish.bay.number > from {
+      result is some(bay) and bay.number <= fish.bay.number
+    }
+  }
+
   Bay.all.first_where(bay => bay.number > (call?.number else 0) and has_fish_in_hall(lots, bay))
 }
 
@@ -49,6 +58,15 @@ fn answers_call(fish: Tuna, call: Bay?) -> Bool {
 
 // Sets the first fish that answers the call down, if there's a mark with room for it.
 pub fn bring_out_next(edit lots: [Tuna], call: Bay?) {
+  // Only a called buyer's fish comes out, and it passes only other buyers' fish.
+  claim every lot, fish in lots {
+    if fish.status != (old lots)[lot].status {
+      (call is none or call == fish.bay) and every earlier in (old lots)[..lot] {
+        if earlier.status is :waiting { call is not none and earlier.bay != fish.bay }
+      }
+    }
+  }
+
   next = lots.find_where(fish => answers_call(fish, call)) else return
   mark =
     marks.first_where(spot => has_room(lots, Body { ..lots[next].body, middle: spot })) else return

@@ -181,17 +181,76 @@ pub fn Shift.push(edit self, push: Push) {
   if @lots[push.lot].body != before { @trails[push.lot] = no_trail }
 }
 
+// No fish is left behind from the dock if it's at rest in its own bay, or has fallen in.
+spec fn counts_arrival(before: Tuna, after: Tuna) -> Bool {
+  if before.status is :on_dock {
+    if rests_in_its_bay(after) {
+      after.status is :delivered
+    } else {
+      (after.status is :sunk) == has_passed_the_edge(after)
+    }
+  }
+}
+
+spec fn keeps_its_time(before: Shift, after: Shift, bay: Bay) -> Bool {
+  truck = after.truck(bay)
+  is_done = every fish in after.lots { fish.bay != bay or fish.status is :delivered | :sunk }
+  if not before.truck(bay).has_left {
+    truck.steps_left == before.truck(bay).steps_left - 1
+      and truck.has_left == (truck.steps_left == 0 or is_done)
+  }
+}
+
 // The fish move first, so one that arrives in a truck's last step counts.
 pub fn Shift.step(edit self) {
+  // A fish that has come to rest in its bay in time is never left uncounted.
+  claim every fish in @lots { not (fish.status is :on_dock and rests_in_its_bay(fish)) }
+  claim every lot, fish in @lots { counts_arrival((old @lots)[lot], fish) }
+
+  // A truck leaves just when its time is up, or all its fish are delivered or in the harbor.
+  claim every bay: Bay { keeps_its_time(old self, self, bay) }
+
+  // A fish's hardest knock on the curbs and carts is judged, wherever it happens.
+  claim after collisions.bounce_off_solids(_, _) returned speed { Tuna.take_knock(_, speed) called }
+
   @move_fish()
-  for bay in Bay.all { @run_clock(bay) }
+  for index, bay in Bay.all {
+    invariant every fish in @lots { not (fish.status is :on_dock and rests_in_its_bay(fish)) }
+    invariant every lot, fish in @lots { counts_arrival((old @lots)[lot], fish) }
+    invariant every other: Bay {
+      if Int(other) < index {
+        keeps_its_time(old self, self, other)
+      } else {
+        @truck(other) == (old self).truck(other)
+      }
+    }
+
+    @run_clock(bay)
+  }
 }
 
 pub fn Shift.send_trucks_off(edit self) {
-  for bay in Bay.all { @send_off(bay) }
+  claim @is_over()
+  claim every lot, fish in @lots { counts_arrival((old @lots)[lot], fish) }
+
+  for index, bay in Bay.all {
+    invariant every done in 0..index { @trucks[done].has_left }
+    invariant every lot, fish in @lots {
+      fish.status is :on_dock or counts_arrival((old @lots)[lot], fish)
+    }
+
+    @send_off(bay)
+  }
 }
 
 fn Shift.run_clock(edit self, bay: Bay) {
+  claim keeps_its_time(old self, self, bay)
+  claim every other: Bay { other == bay or @truck(other) == (old self).truck(other) }
+  claim every lot, fish in @lots {
+    identical(fish, (old @lots)[lot])
+      or (fish.bay == bay and not fish.is_to_go() and counts_arrival((old @lots)[lot], fish))
+  }
+
   if @truck(bay).has_left { return }
   @trucks[Int(bay)].steps_left -= 1
   is_awaiting_fish = @lots.any(fish => fish.bay == bay and fish.is_to_go())
@@ -199,6 +258,19 @@ fn Shift.run_clock(edit self, bay: Bay) {
 }
 
 fn Shift.send_off(edit self, bay: Bay) {
+  // Only this buyer's fish are hauled off, and just as they are.
+  claim every lot, fish in @lots {
+    identical(fish, Tuna { ..(old @lots)[lot], status: fish.status })
+      and if fish.bay == bay {
+        counts_arrival((old @lots)[lot], fish)
+      } else {
+        fish.status == (old @lots)[lot].status
+      }
+  }
+
+  // A fish that's hauled off leaves a coat of glaze where it lay.
+  claim every lot, fish in @lots { has_laid_trail((old @lots)[lot], fish, old @glaze, @glaze) }
+
   before = copy @lots
   for edit fish in @lots {
     if fish.bay != bay { continue }
@@ -212,15 +284,12 @@ fn Shift.send_off(edit self, bay: Bay) {
 }
 
 fn Shift.move_fish(edit self) {
-  // A fish that has come to rest in its bay in time is never left uncounted.
+  claim every lot, fish in @lots { counts_arrival((old @lots)[lot], fish) }
   claim every fish in @lots { not (fish.status is :on_dock and rests_in_its_bay(fish)) }
 
-  // A fish glazes the floor that it uncovers, whether it slides, is knocked, sinks or is hauled
-  // off.
+  // A fish glazes the floor that it uncovers, whether it slides, is knocked, sinks or is
+  // delivered.
   claim every lot, fish in @lots { has_laid_trail((old @lots)[lot], fish, old @glaze, @glaze) }
-
-  // A fish's hardest knock on the curbs and carts is judged, wherever it happens.
-  claim after collisions.bounce_off_solids(_, _) returned speed { Tuna.take_knock(_, speed) called }
 
   before = copy @lots
   open_bays = @open_bays()
