@@ -1,9 +1,9 @@
 // The whole game, and what the player can do to it. It knows nothing of the terminal.
+import ./dock { Bay }
 import ./glaze
 import ./news { Event }
 import ./porter { Porter }
 import ./shift { Shift }
-import ./dock { Bay }
 
 const beats_per_second = 25
 
@@ -45,6 +45,17 @@ pub type App {
     if old @phase is :finished { @phase is :finished and identical(@shift, old @shift) }
   }
 
+  // The best changes only as a morning finishes, and then only to that morning's pay, if it's
+  // higher.
+  claim every method {
+    if old @phase is not :finished and @phase is :finished {
+      @best_pay
+        == if old @best_pay is some(best) and best > @shift.pay() { best } else { @shift.pay() }
+    } else {
+      @best_pay == old @best_pay
+    }
+  }
+
 pub fn App.new(seed: u64) -> App { App { shift: Shift.new(seed), porter: Porter.new(), seed } }
 
 // Starts or resumes work. After a shift has finished, this starts the next morning's.
@@ -67,7 +78,7 @@ pub fn App.send_trucks_off(edit self) {
 }
 
 fn App.finish(edit self) {
-  proved require @shift.is_over()
+  proved require @phase is not :finished, @shift.is_over()
 
   pay = @shift.pay()
   @best_pay = max(pay, @best_pay else pay)

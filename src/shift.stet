@@ -95,6 +95,8 @@ pub data Account {
 pub data Push { lot: Size, point: Vector, direction: Vector, speed: F64 }
 
 pub fn Shift.new(seed: u64) -> Shift {
+  claim result.pay() == 0 and result.call is none
+
   Shift {
     lots: auction.sell_catch(seed),
     glaze: Glaze.new(),
@@ -134,6 +136,13 @@ pub proof fn tally_never_drops(before: Shift, after: Shift) {
 }
 
 pub fn Shift.account(self, bay: Bay) -> Account {
+  claim result.tip == pay.tip_by_the_rules(self, bay)
+  claim result.pay
+    == result.tip + @lots.sum(fish => if fish.bay == bay { pay.fish_by_the_rules(fish) } else { 0 })
+
+  // A buyer never costs the porter anything, unless one of their fish went into the harbor.
+  claim if result.sunk == 0 { result.pay >= 0 }
+
   delivered = @lots.count(fish => fish.bay == bay and fish.status is :delivered)
   tip = pay.tip(@truck(bay), delivered)
   Account {
@@ -146,7 +155,21 @@ pub fn Shift.account(self, bay: Bay) -> Account {
   }
 }
 
-pub fn Shift.pay(self) -> Int { Bay.all.sum(bay => @account(bay).pay) }
+// Every change to a shift meets these conditions, so an account is closed once its truck has left.
+pub proof fn account_stays_closed(before: Shift, after: Shift, bay: Bay) {
+  require is_fair_change(before.lots, after.lots), stays_gone(before, after, bay)
+
+  claim if before.truck(bay).has_left { after.account(bay) == before.account(bay) }
+}
+
+pub fn Shift.pay(self) -> Int {
+  // Each fish and each tip counts exactly once.
+  claim result
+    == @lots.sum(fish => pay.fish_by_the_rules(fish))
+      + Bay.all.sum(bay => pay.tip_by_the_rules(self, bay))
+
+  Bay.all.sum(bay => @account(bay).pay)
+}
 
 pub fn Shift.truck(self, bay: Bay) -> Truck { @trucks[Int(bay)] }
 
