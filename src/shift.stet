@@ -256,8 +256,7 @@ pub fn Shift.send_trucks_off(edit self) {
   claim @is_over()
   claim every lot, fish in @lots { counts_arrival((old @lots)[lot], fish) }
 
-  for index, bay in Bay.all {
-    invariant every done in 0..index { @trucks[done].has_left }
+  for bay in Bay.all {
     invariant every lot, fish in @lots {
       fish.status is :on_dock or counts_arrival((old @lots)[lot], fish)
     }
