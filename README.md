@@ -1,8 +1,8 @@
 # Tuna on the Dock
 
-A game for the terminal. The auction is over, and you have twelve minutes to shove and spin forty
-frozen tuna into their buyers' bays. Each fish glazes the floor as it goes, so your best lanes get
-quicker all morning, and the harbor is just past the carts.
+A game for the terminal. The auction is over, and you have to shove and spin forty frozen tuna into
+their buyers' bays before the trucks leave. Each fish glazes the floor as it goes, so your best lanes
+get quicker all morning, and the harbor is just past the carts.
 
     stet build
     tmp/main
@@ -16,6 +16,7 @@ NO_COLOR set, it draws in plain characters.
 | Space | Push the nearest middle or tail, straight away from you |
 | Tab | Aim at its middle to slide it, or at its tail to spin it |
 | 1 to 9 | Choose how hard to push |
+| C | Call the next buyer who has fish in the hall, so that only theirs come out. After the last, call any |
 | P, Q or Esc | Pause. Then Enter resumes, T sends the trucks off early, and Q quits |
 
 One or two taps are a pace each. A terminal can't tell taps from a held key, so three very quick
@@ -30,22 +31,48 @@ end on dry concrete, with nothing in its way. The whiter the ice, the farther pa
 will go. A cart stops a slow fish safely, but a hard knock on a cart, a curb or another fish leaves
 a bruise, which turns its blue back purple.
 
+The five trucks are due out after 4, 6, 8, 10 and 12 minutes, in a new order each morning, and each
+cart shows its truck's time left. A truck goes sooner once all eight of its fish are delivered or in
+the harbor. Any others are left behind for good. Its cart and bay go too, so there's open water where
+cart 4 or 5 stood.
+
+A delivered fish earns a coin a kilo, or half that, rounded down, if it's bruised. One in the harbor
+costs a coin a kilo. A truck that leaves with all eight tips two coins for each whole second that it's
+early. The final tally gives your best morning since you started the game.
+
 ## What's proved
 **The tally**
 - A fish counts as delivered only if it's neither sliding nor spinning, and every corner of its
-  outline is in its own bay. While there's time, such a fish is never left on the dock uncounted.
-  Working out the outline is only tested.
+  outline is in its own bay. Until its truck has left, such a fish is never left on the dock uncounted,
+  or left behind. Working out the outline is only tested.
 - A fish is in the harbor only if its middle passed the edge, and no such fish stays on the dock.
-- A fish that's delivered or in the harbor stays so for the rest of the morning. No fish changes its
-  number or its weight, or loses a bruise. The pole touches one fish, and never bruises it.
-- The tally counts each delivered fish, each bruised fish and each one in the harbor once, and none
-  of those counts ever drops. Those delivered, in the harbor and still to go add up to forty.
-  Showing the tally is only tested.
+- A fish that's delivered, in the harbor or left behind stays so for the rest of the morning. No fish
+  changes its number or its weight, or loses a bruise. The pole touches one fish, and never bruises it.
+- The tally counts each fish that's delivered, bruised, in the harbor or left behind once, and none
+  of those counts ever drops. Those delivered, in the harbor, left behind and still to go add up to
+  forty. Showing the tally, and the counts in each buyer's row, are only tested.
 - Whenever a fish is bounced off the curbs and carts, that knock is judged, wherever it happens.
   Judging a knock adds a bruise just when its speed is over ten paces a second. Finding knocks,
   working out their speed, giving the bruise to the right fish, and knocks between fish, are only tested.
-- The trucks leave by themselves just when the clock runs out, or no fish is left.
-- Once the time is up, or the trucks are sent off, nothing happens to any fish until the next morning.
+
+**The trucks and the call**
+- A truck leaves by itself just when its clock runs out, or all its fish are delivered or in the
+  harbor. A fish that stops in its bay or falls in during that last hundredth of a second is counted
+  first. The times that the clocks start from are only tested.
+- A fish is left behind only once its truck has left, and then none of that buyer's are still to go.
+- Once a truck has left, nothing changes its buyer's fish, tip or pay until the next morning.
+- The morning ends just when every truck has left. Sending them off leaves none waiting.
+- The call moves to the next higher buyer with fish in the hall, or to any if there's none. It never
+  stays on a buyer who has none there, and can only be moved during work.
+- A fish that's brought out is the first in the hall that answers the call. That one does come out
+  when a mark has room is only tested.
+
+**Pay**
+- Pay starts at nothing. It's always what the rules give for each of the forty fish and each of the
+  five tips, counted once. A buyer's pay is that of their own fish and tip, and is never below zero
+  unless one is in the harbor. Showing the pay is only tested.
+- The best changes only as a morning finishes, and becomes that morning's pay just if it's the first
+  or the highest.
 
 **Slide and spin**
 
@@ -66,9 +93,9 @@ tested. So is turning the porter's place, aim and strength into a push.
 **The floor**
 - Glaze never gets thinner anywhere during a morning.
 - Each square that a fish's belly uncovers gets thicker, up to eight coats, whether the fish slides,
-  is knocked, sinks or is delivered. Laying that trail doesn't change the glaze that its own slide
-  feels. Which squares those are, that they get just one coat and the rest get none, and when a slide
-  begins and ends, are only tested.
+  is knocked, sinks, is delivered or is hauled off. Laying that trail doesn't change the glaze that
+  its own slide feels. Which squares those are, that they get just one coat and the rest get none,
+  and when a slide begins and ends, are only tested.
 
 **The porter**
 - The porter never steps beyond the rim, a pace outside the floor.
@@ -79,16 +106,18 @@ tested. So is turning the porter's place, aim and strength into a push.
 ## What's only tested
 - Collisions. No part of a fish's skin is left in a curb or a cart, and a fish that's
   wedged against one can be pushed out. Two fish meet just when their drawn skins do, and nothing
-  that isn't drawn knocks a fish.
+  that isn't drawn knocks a fish, so a cart that has left doesn't.
 - That a hard knock bruises and a gentle one doesn't, on random knocks at every curb and cart and
   between fish, whether they're sliding or spinning.
 - The screen. Each heading of the tally shows its own count. The carts and their numbers, the bay
   lines, the edge, each thickness of glaze and the fish are drawn where they're judged. All of a
-  fish stands out from the concrete, the glaze and the gray shape.
+  fish stands out from the concrete, the glaze and the gray shape. The clocks, the news of each
+  truck, the briefing and the final tally show at 80 by 24.
 - That no fish is set down in the way of a moving one, and which fish the pole goes to.
-- The catch of eight fish for each buyer, the clock and the keys.
-- Whole mornings: played carefully, to show that all forty can be delivered in time, and wildly, to
-  show that fish stay out of the curbs and carts, and come to rest apart, in reach of the pole.
+- The catch of eight fish for each buyer, the drawing of the timetable and the keys.
+- Whole mornings: played carefully, with one catch on each of the 120 timetables, to show that all
+  forty can be delivered in time, and wildly, to show that fish stay out of the curbs and carts, and
+  come to rest apart, in reach of the pole.
 
 ## What's checked as it runs
-A push is only ever given to a fish that's on the dock.
+A push is only ever given to a fish that's on the dock, and no truck's clock runs below zero.
