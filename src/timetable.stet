@@ -1,9 +1,6 @@
 // When each buyer's truck is due out.
-import arrays
 import random
 import ./shift { steps_per_second }
-
-const minutes_due = [4, 6, 8, 10, 12]
 
 // A truck's clock stops when it leaves, so `steps_left` then says how early it was.
 pub data Truck { steps_left: Size, has_left: Bool = false }
@@ -15,12 +12,13 @@ pub fn Truck.clock(self) -> Text {
   "{seconds / 60}:{(seconds % 60).zero_pad(2)}"
 }
 
+fn due_after(minutes: Size) -> Truck { Truck { steps_left: minutes * 60 * steps_per_second } }
+
 // Returns the trucks in the order of their bays.
 pub fn draw(seed: u64) -> [Truck; 5] {
   // The auction has the same seed, and this stream is independent of the one that it uses.
   var rng = random.stream(seed, 1)
-  var trucks =
-    arrays.map(minutes_due, minutes => Truck { steps_left: minutes * 60 * steps_per_second })
+  var trucks = [due_after(4), due_after(6), due_after(8), due_after(10), due_after(12)]
   rng.shuffle(edit trucks)
   trucks
 }
