@@ -63,9 +63,9 @@ early. The final tally gives your best morning since you started the game.
 - Once a truck has left, nothing changes its buyer's fish, tip or pay until the next morning.
 - The morning ends just when every truck has left. Sending them off leaves none waiting.
 - The call moves to the next higher buyer with fish in the hall, or to any if there's none. It never
-  stays on a buyer who has none there, and can only be moved during work.
-- A fish that's brought out is the first in the hall that answers the call. That one does come out
-  when a mark has room is only tested.
+  stays on a buyer who has none there, and calling does nothing outside work.
+- For a given call, the hall lets out only the first fish that answers it. That it's given the
+  current call, and lets that fish out whenever a mark has room, are only tested.
 
 **Pay**
 - Pay starts at nothing. It's always what the rules give for each of the forty fish and each of the
