@@ -1,7 +1,11 @@
 # Notes
 
 ## Open questions
-None.
+- Should G reach a fish whose truck has left? The ticket says that it takes the one that fell in last,
+  but that would change a departed buyer's fish and pay, against rule 7. The rule is kept: G passes
+  over such fish, and takes the last to fall in of those whose trucks are still here.
+- Should a truck wait while one of its fish could be gaffed? It still leaves as soon as all eight are
+  delivered or in the harbor, so a buyer's last fish to go can't be gaffed if it falls in.
 
 ## Rules that must always hold
 1. A delivery counts only when my whole fish is at rest in the bay with its number, and until
@@ -18,6 +22,9 @@ None.
    gentle one doesn't.
 10. My pay is always exactly what the rules of pay give. No fish or tip is paid or charged twice.
 11. Careful play can deliver all forty, whatever the timetable.
+12. A gaff brings back just one fish, with its number and weight. It changes no other fish, no glaze
+    and no clock.
+13. I never gaff more than three times in a morning, and nothing else takes a fish out of the harbor.
 
 ## Other rules
 - The player chooses a strength from 1 to 9.
@@ -31,14 +38,15 @@ None.
 - The whole fish stands out from dry concrete, from every thickness of glaze and from the gray
   shape, and a bruised one looks bruised.
 - The briefing shows whole at 80 by 24. It says that a fish fits a bay only lengthwise, and that
-  fish for bays 1 and 2 need a spin. It explains the timetable, C and the pay. The pause lists C.
+  fish for bays 1 and 2 need a spin. It explains the timetable, C, G and the pay. The pause lists C
+  and G, and leaves the carts' times in view.
 - Each of the five buyers has eight fish. Their order and weights, from 80 to 240 kg, are new each
   morning, and so is which truck has which time. Nothing else is left to chance.
 - Fish come out on three marks at the west end. A mark gets its next fish once the last is well clear,
   and no fish is moving at the west end or toward it.
 - A delivered fish leaves the floor at once, with a coat of glaze where it lay. One in the wrong bay
   stays there, with no penalty.
-- A fish falls into the harbor when its middle passes the edge, and it can't be got back.
+- A fish falls into the harbor when its middle passes the edge.
 - A fish is tallied as bruised once, however often it's knocked. The pole never bruises.
 - Each pass adds a coat of glaze, up to eight, where a push goes about five times as far. Glaze never
   melts.
@@ -64,6 +72,16 @@ None.
   they have none in the hall.
 - Whether a mark has room is judged the same way whatever the call, for the fish that would come out.
 
+### The gaff
+- During work, G gaffs the fish that fell in last, of those whose trucks haven't left, wherever the
+  porter stands. Of two that fell in during the same hundredth of a second, it takes the later in the
+  auction's order. Outside work, G does nothing.
+- The fish is bruised, and goes back to its old place in the hall. It's to go again, and its charge is
+  lifted. It comes out like any other, at rest, and faces east however it fell in. The call doesn't
+  change.
+- Each morning has three gaffs, and unused ones don't carry over. With none left, or no fish to get
+  back, G changes nothing and uses none.
+
 ### Pay
 - A delivered fish earns a coin a kilo, or half that, rounded down, if it's bruised. One in the harbor
   costs a coin a kilo. Any other earns and costs nothing.
@@ -76,5 +94,7 @@ None.
   the next truck due. Clocks round up to a whole second.
 - The pay, the call, the tally and the number left behind always show during work.
 - The news names each truck that has left in the last two seconds, with its tip or how many fish it
-  left behind. The latest news of a fish follows that, if both fit in 80 columns.
+  left behind. The latest news of a fish or of G follows that, if both fit in 80 columns.
+- The news of G names the fish's buyer and how many gaffs are left, or says why nothing was gaffed.
+  If there's neither a gaff nor a fish, it says that no gaff is left.
 - The final tally has a row for each buyer, the total pay and the best.
