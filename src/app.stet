@@ -40,6 +40,11 @@ pub type App {
     }
   }
 
+  // Nor does it take a fish out of the harbor.
+  claim every method {
+    if old @phase is not :finished { shift.gaffs_nothing(old @shift, @shift) }
+  }
+
   // The final tally stands until the next morning, even if the trucks were sent off early.
   claim every method except [start_work] {
     if old @phase is :finished { @phase is :finished and identical(@shift, old @shift) }

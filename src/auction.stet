@@ -34,6 +34,11 @@ pub fn sell_catch(seed: u64) -> List<Tuna> {
   sold
 }
 
+// It loses its motion and its heading, so that it comes out like any other fish.
+pub fn back_in_hall(fish: Tuna) -> Tuna {
+  Tuna { ..fish, body: Body { kilos: fish.body.kilos, middle: marks[0] }, status: :waiting }
+}
+
 pub fn has_fish_in_hall(lots: [Tuna], buyer: Bay) -> Bool {
   lots.any(fish => fish.bay == buyer and fish.status is :waiting)
 }

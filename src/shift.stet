@@ -12,15 +12,20 @@ pub const steps_per_second = 100
 
 const step_seconds = 1.0 / F64(steps_per_second)
 
+const gaffs_per_morning = 3
+
 // Each fish keeps its place in `lots` for the whole shift, and that index is its lot.
 pub type Shift {
   pub readonly lots: List<Tuna>,
   pub readonly glaze: Glaze,
   pub readonly call: Bay? = none,  // none is "any"
-  trucks: [Truck; 5],              // by bay
-  trails: List<Trail>,             // by lot, of the slide that's under way
+  pub readonly gaffs_left: Size = gaffs_per_morning,
+  trucks: [Truck; 5],   // by bay
+  trails: List<Trail>,  // by lot, of the slide that's under way
+  fell_at: List<Size>,  // by lot, the step in which it last fell in
+  steps_done: Size = 0,
 }
-  claim @lots.size == catch_size and @trails.size == catch_size
+  claim @lots.size == catch_size and @trails.size == catch_size and @fell_at.size == catch_size
 
   // Only a whole fish at rest in its own bay is ever counted as delivered.
   claim every fish in @lots {
@@ -47,6 +52,7 @@ pub type Shift {
   }
 
   claim every method { is_fair_change(old @lots, @lots) }
+  claim every method except [gaff] { gaffs_nothing(old self, self) }
 
   // Glaze is never lost.
   claim every method { glaze.is_nowhere_thinner(@glaze, old @glaze) }
@@ -64,17 +70,22 @@ pub spec fn stays_gone(before: Shift, after: Shift, bay: Bay) -> Bool {
   }
 }
 
-// No fish changes its number or its weight, loses a bruise or goes back into the hall, and one
-// that's delivered, sunk or left behind stays as it is.
+// No fish changes its number or its weight, loses a bruise or goes from the dock back into the
+// hall, and one that's delivered or left behind stays as it is.
 pub spec fn is_fair_change(before: [Tuna], after: [Tuna]) -> Bool {
   after.size == before.size and every lot in 0..before.size {
     after[lot].bay == before[lot].bay
       and after[lot].body.kilos == before[lot].body.kilos
-      and (after[lot].status is not :waiting or before[lot].status is :waiting)
+      and (after[lot].status is not :waiting or before[lot].status is :waiting | :sunk)
       and (after[lot].is_bruised or not before[lot].is_bruised)
-      and if before[lot].status is :delivered | :sunk | :left_behind {
-        identical(after[lot], before[lot])
-      }
+      and if before[lot].status is :delivered | :left_behind { identical(after[lot], before[lot]) }
+  }
+}
+
+// Each fish in the harbor stays as it is, and no gaff is used or given back.
+pub spec fn gaffs_nothing(before: Shift, after: Shift) -> Bool {
+  after.gaffs_left == before.gaffs_left and every lot, fish in before.lots {
+    if fish.status is :sunk { identical(after.lots[lot], fish) }
   }
 }
 
@@ -94,6 +105,13 @@ pub data Account {
 // The pole meets the fish of `lot` at `point`, moving along the unit vector `direction`.
 pub data Push { lot: Size, point: Vector, direction: Vector, speed: F64 }
 
+// What came of reaching for the gaff.
+pub type Gaffing =
+  | gaffed(bay: Bay, gaffs_left: Size)
+  | no_gaff_left
+  | harbor_empty
+  | trucks_gone  // of all the fish that are in the harbor
+
 pub fn Shift.new(seed: u64) -> Shift {
   claim result.pay() == 0 and result.call is none
 
@@ -102,6 +120,7 @@ pub fn Shift.new(seed: u64) -> Shift {
     glaze: Glaze.new(),
     trucks: timetable.draw(seed),
     trails: List.filled(catch_size, no_trail),
+    fell_at: List.filled(catch_size, 0),
   }
 }
 
@@ -125,13 +144,14 @@ pub fn Shift.tally(self) -> Tally {
   }
 }
 
-// Every change to a shift is a fair one, so nothing is ever taken off the tally.
+// Every change to a shift is a fair one, so nothing is ever taken off the tally, except that a gaff
+// takes a fish out of the harbor.
 pub proof fn tally_never_drops(before: Shift, after: Shift) {
   require is_fair_change(before.lots, after.lots)
 
   claim after.tally().delivered >= before.tally().delivered
   claim after.tally().bruised >= before.tally().bruised
-  claim after.tally().sunk >= before.tally().sunk
+  claim if gaffs_nothing(before, after) { after.tally().sunk >= before.tally().sunk }
   claim after.tally().left_behind >= before.tally().left_behind
 }
 
@@ -181,6 +201,24 @@ pub fn Shift.next_due(self) -> Bay? { @open_bays().min_by(bay => @truck(bay).ste
 pub fn Shift.is_over(self) -> Bool { @trucks.all(truck => truck.has_left) }
 
 pub fn Shift.call_next(edit self) { @call = auction.next_call(@lots, @call) }
+
+pub fn Shift.gaff(edit self) -> Gaffing {
+  if @gaffs_left == 0 { return :no_gaff_left }
+  if @tally().sunk == 0 { return :harbor_empty }
+  lot = @next_to_gaff() else return :trucks_gone
+  @lots[lot] = Tuna { ..auction.back_in_hall(@lots[lot]), is_bruised: true }
+  @trails[lot] = no_trail  // The slide that took it over the edge has ended.
+  @gaffs_left -= 1
+  :gaffed(@lots[lot].bay, @gaffs_left)
+}
+
+// A buyer's account is closed once their truck has left, so the gaff passes over their fish.
+fn Shift.next_to_gaff(self) -> Size? {
+  List
+    .filled_by(catch_size, lot => lot)
+    .filter(lot => @lots[lot].status is :sunk and not @truck(@lots[lot].bay).has_left)
+    .max_by(lot => (@fell_at[lot], lot))
+}
 
 pub fn Shift.push(edit self, push: Push) {
   require push.lot < @lots.size and @lots[push.lot].status is :on_dock
@@ -333,6 +371,11 @@ fn Shift.move_fish(edit self) {
     }
 
     fish.settle()
+  }
+
+  @steps_done += 1
+  for lot, fish in @lots {
+    if fish.status is :sunk and before[lot].status is not :sunk { @fell_at[lot] = @steps_done }
   }
 
   lay_trails(before, @lots, edit @trails, edit @glaze)

@@ -522,16 +522,155 @@ test "a tip is for whole seconds, and a bruise doesn't spoil it" {
     == Account { delivered: 8, bruised: 1, sunk: 0, left_behind: 0, tip, pay: 1200 + tip }
 }
 
-// A plain model of the timetable and the pay, which keeps a purse and one clock for the morning.
+// Sets a fish sliding and spinning at the east edge, so that it falls in during the next step.
+fn teeter(edit morning: Shift, lot: Size, y: F64 = 22.0) {
+  edit fish = morning.lots[lot]
+  fish.body = Body { ..fish.body, middle: vec2(73.95, y), velocity: east * 10.0, spin: 3.0 }
+  fish.status = :on_dock
+}
+
+fn sink(edit morning: Shift, lot: Size) {
+  teeter(edit morning, lot)
+  morning.step()
+}
+
+// The fish has to be for bay 3, 4 or 5, which it fits without a spin.
+fn deliver(edit morning: Shift, lot: Size) {
+  edit fish = morning.lots[lot]
+  fish.body.middle = fish.bay.area.center()
+  fish.status = :on_dock
+  morning.step()
+}
+
+// A new shift whose first lots are for buyer 3, and have these weights.
+fn shift_weighing(weights: [body.Kilos]) -> Shift {
+  shift_with(weights.map(kilos => Tuna {
+    bay: :three,
+    body: Body { kilos, middle: auction.marks[0] },
+  }))
+}
+
+test "a gaffed fish is to go again, with its charge lifted, and earns half" {
+  var morning = shift_weighing([161])
+  sink(edit morning, 0)
+  expect morning.pay() == -161
+  expect morning.tally() == Tally { delivered: 0, bruised: 0, sunk: 1, left_behind: 0, to_go: 39 }
+  expect morning.gaff() == :gaffed(:three, 2) and morning.pay() == 0
+  expect morning.tally() == Tally { delivered: 0, bruised: 1, sunk: 0, left_behind: 0, to_go: 40 }
+  deliver(edit morning, 0)
+  expect morning.pay() == 80
+}
+
+test "a fish can fall in and be gaffed again, and is still just one bruised fish" {
+  var morning = shift_weighing([161])
+  sink(edit morning, 0)
+  _ = morning.gaff()
+  sink(edit morning, 0)
+  expect morning.pay() == -161 and morning.tally().sunk == 1 and morning.tally().bruised == 1
+  expect morning.gaff() == :gaffed(:three, 1)
+  expect morning.pay() == 0 and morning.tally().bruised == 1
+}
+
+test "three gaffs bring back the last three to fall in, and a fourth changes nothing" {
+  var morning = shift_weighing([100, 120, 200, 140])
+  for lot in 0..4 { sink(edit morning, lot) }
+  expect morning.pay() == -560
+  for (gaffs_left, total) in [(2, -420), (1, -220), (0, -100)] {
+    expect morning.gaff() == :gaffed(:three, gaffs_left) and morning.pay() == total
+  }
+
+  before = copy morning
+  expect morning.gaff() is :no_gaff_left and morning == before
+  expect morning.pay() == -100 and morning.tally().sunk == 1
+}
+
+test "the gaff takes the last to fall in, by a hundredth, or else the later in the auction" {
+  (first_x, gaffed, total) = each((73.95, 1, -200), (73.85, 0, -100))
+  var morning = shift_weighing([200, 100])
+  teeter(edit morning, 0, y: 16.0)
+  teeter(edit morning, 1, y: 28.0)
+  morning.lots[0].body.middle.x = first_x
+  wait(edit morning, 2)
+  expect morning.pay() == -300
+  _ = morning.gaff()
+  expect morning.lots[gaffed].status is :waiting and morning.pay() == total
+}
+
+test "a gaffed fish waits for room and for the call, and then comes out first, bruised and at rest" {
+  var morning = shift_with([lying(:two, 60.0, 22.0, pi / 2.0)])
+  sink(edit morning, 0)
+  wait(edit morning, 3)
+  expect morning.lots.filter_map(fish => fish.place()) == auction.marks
+  _ = calls_after(edit morning, 4)
+  expect morning.gaff() == :gaffed(:two, 2) and morning.call == :four
+  expect clear_a_mark(edit morning).map(lot => morning.lots[lot].bay) == [:four]
+  expect calls_after(edit morning, 2) == [:five, none]
+  expect clear_a_mark(edit morning) == [0]
+  expect morning.lots[0] == Tuna { ..lying(:two, 16.0, 22.0), is_bruised: true }
+}
+
+test "a gaffed fish counts toward its truck's tip" {
+  var morning = timed_shift(0)
+  sink(edit morning, 32)
+  _ = morning.gaff()
+  for lot in 32..39 { deliver(edit morning, lot) }
+  wait(edit morning, 14_949 - morning.steps_done)
+  deliver(edit morning, 39)
+  expect morning.truck(:five) == Truck { steps_left: 9050, has_left: true }
+  expect morning.account(:five).tip == 180 and morning.pay() == 1380
+}
+
+test "the gaff passes over a fish whose truck has left" {
+  var morning = timed_shift(23_998)
+  sink(edit morning, 0)
+  sink(edit morning, 39)
+  closed = morning.account(:five)
+  expect morning.gaff() == :gaffed(:one, 2) and morning.account(:five) == closed
+  expect morning.gaff() is :trucks_gone and morning.gaffs_left == 2 and morning.pay() == -160
+}
+
+test "a truck leaves as its last fish falls in, so that one can't be gaffed" {
+  var morning = with_seven_delivered(0)
+  sink(edit morning, 39)
+  before = copy morning
+  expect morning.gaff() is :trucks_gone and morning == before
+}
+
+test "a fish that's gaffed in its truck's last hundredth is left behind, with no charge" {
+  var morning = timed_shift(23_998)
+  sink(edit morning, 39)
+  expect morning.gaff() == :gaffed(:five, 2)
+  morning.step()
+  expect morning.account(:five)
+    == Account { delivered: 0, bruised: 1, sunk: 0, left_behind: 8, tip: 0, pay: 0 }
+}
+
+test "a gaffed fish that's knocked as it comes out is sped by its old trail" {
+  var morning = cleared_dock()
+  morning.lots[0] = lying(:one, 16.0, 13.0)
+  morning.lots[1] = lying(:one, 50.0, 25.0)  // This one keeps the truck here.
+  shove(edit morning, 0, east, 80.0)
+  expect morning.gaff() == :gaffed(:one, 2)
+  morning.step()
+  morning.lots[0].body.velocity = east * 15.0
+  expected = stop_with_no_trail(morning.lots[0].body, morning.glaze)
+  wait(edit morning, 600)
+  expect morning.lots[0].body == expected
+}
+
+// A plain model of the timetable, the gaff and the pay, which keeps a purse and one clock for the
+// morning.
 type Ledger {
   now: Int = 0,
   purse: Int = 0,
   due: List<Int>,
   aboard: [Int; 5] = [0; 5],
   lost: [Int; 5] = [0; 5],
+  harbor: List<(Int, Tuna)> = [],  // each fish with its lot, in the order that they fell in
+  gaffs_used: Int = 0,
 }
 
-fn Ledger.record(edit self, fish: Tuna, is_delivered: Bool) {
+fn Ledger.record(edit self, lot: Int, fish: Tuna, is_delivered: Bool) {
   (buyer, kilos) = (fish.bay.number - 1, fish.body.kilos)
   if is_delivered {
     @aboard[buyer] += 1
@@ -540,27 +679,48 @@ fn Ledger.record(edit self, fish: Tuna, is_delivered: Bool) {
   } else {
     @lost[buyer] += 1
     @purse -= kilos
+    @harbor.push((lot, fish))
   }
+}
+
+// Returns the lots that go back into the hall.
+fn Ledger.gaff(edit self) -> List<Int> {
+  if @gaffs_used == 3 { return [] }
+  last = @harbor.find_last_where(((_, fish)) => @is_open(fish.bay)) else return []
+  (lot, fish) = @harbor.remove(last)
+  @gaffs_used += 1
+  @lost[fish.bay.number - 1] -= 1
+  @purse += fish.body.kilos
+  [lot]
 }
 
 fn Ledger.missing(self, bay: Bay) -> Int { 8 - @aboard[bay.number - 1] - @lost[bay.number - 1] }
 
 fn Ledger.is_open(self, bay: Bay) -> Bool { @now < @due[bay.number - 1] and @missing(bay) > 0 }
 
-test "whenever fish are delivered or lost, the trucks and the pay match a ledger" (seed: u64) {
+test "whenever fish are delivered, lost or gaffed, the trucks and the pay match a ledger" (
+  seed: u64,
+) {
   var rng = random.new(seed), morning = Shift.new(seed)
   for edit truck in morning.trucks { truck.steps_left /= 100 }
   var ledger = Ledger { due: morning.trucks.map(truck => truck.steps_left) }
   while not morning.is_over() {
+    if rng.chance(0.02) {
+      sunk = List.filled_by(40, lot => lot).filter(lot => morning.lots[lot].status is :sunk)
+      _ = morning.gaff()
+      expect sunk.filter(lot => morning.lots[lot].status is :waiting) == ledger.gaff()
+    }
+
     ledger.now += 1
-    for edit fish in morning.lots {
+    for lot, edit fish in morning.lots {
       if not fish.is_to_go() or not rng.chance(0.007) { continue }
       is_delivered = rng.chance(0.9)
       fish.body.middle = if is_delivered { fish.bay.area.center() } else { vec2(75.0, 22.0) }
       fish.body.heading = if fish.bay is :one | :two { pi / 2.0 } else { 0.0 }
       fish = Tuna { ..fish, status: :on_dock, is_bruised: rng.chance(0.3) }
       fish.settle()  // Two may land in the same place in one step.
-      ledger.record(fish, is_delivered)
+      if not is_delivered { morning.fell_at[lot] = ledger.now }
+      ledger.record(lot, fish, is_delivered)
     }
 
     morning.step()
