@@ -1,12 +1,12 @@
 // What has just happened to a fish or a truck, for the player to be told.
-import ./dock { Bay, Vector }
+import ./dock { Bay }
 import ./shift { Account, Shift }
 import ./tuna { Tuna }
 
-pub type Kind = delivered | bruised | sunk | truck_left(Account)
+pub type Kind = delivered(Tuna) | bruised(Tuna) | sunk(Tuna) | truck_left(Bay, Account)
 
 // `age` is in beats.
-pub data Event { kind: Kind, bay: Bay, place: Vector, age: Size = 0 }
+pub data Event { kind: Kind, age: Size = 0 }
 
 // Compares the same lots at two moments.
 pub fn between(before: [Tuna], after: [Tuna]) -> List<Event> {
@@ -14,9 +14,7 @@ pub fn between(before: [Tuna], after: [Tuna]) -> List<Event> {
 
   var events = List<Event>()
   for lot, fish in after {
-    if change(before[lot], fish) is some(kind) {
-      events.push(Event { kind, bay: fish.bay, place: fish.body.middle })
-    }
+    if change(before[lot], fish) is some(kind) { events.push(Event { kind }) }
   }
 
   events
@@ -24,23 +22,23 @@ pub fn between(before: [Tuna], after: [Tuna]) -> List<Event> {
 
 fn change(before: Tuna, after: Tuna) -> Kind? {
   match (before.status, after.status) {
-    (:on_dock, :delivered) => :delivered
-    (:on_dock, :sunk) => :sunk
-    _ if after.is_bruised and not before.is_bruised => :bruised
+    (:on_dock, :delivered) => :delivered(after)
+    (:on_dock, :sunk) => :sunk(after)
+    _ if after.is_bruised and not before.is_bruised => :bruised(after)
     else => none
   }
 }
 
 pub fn departures(were_open: [Bay], morning: Shift) -> List<Event> {
-  were_open.filter(bay => morning.truck(bay).has_left).map(bay => {
-    Event { kind: :truck_left(morning.account(bay)), bay, place: bay.cart.center() }
-  })
+  were_open
+    .filter(bay => morning.truck(bay).has_left)
+    .map(bay => { Event { kind: :truck_left(bay, morning.account(bay)) } })
 }
 
 // Names every truck that has just left, and then gives the latest news of a fish if there's room.
 pub fn summary(recent: [Event], columns: Size) -> Text? {
   of_fish =
-    recent.last_where(event => event.kind is not :truck_left(_)).map(event => event.headline())
+    recent.last_where(event => event.kind is not :truck_left(_, _)).map(event => event.headline())
   of_trucks = truck_news(recent) else return of_fish
   if of_fish is some(latest) and of_trucks.size + 2 + latest.size <= columns {
     return "{of_trucks}  {latest}"
@@ -51,10 +49,10 @@ pub fn summary(recent: [Event], columns: Size) -> Text? {
 
 // All five can leave together, and this is brief enough that they still fit on a line.
 fn truck_news(recent: [Event]) -> Text? {
-  gone = recent.filter(event => event.kind is :truck_left(_))
+  gone = recent.filter(event => event.kind is :truck_left(_, _))
   if gone.size <= 1 { return gone.first().map(event => event.headline()) }
   notes = gone.filter_map(event => {
-    if event.kind is :truck_left(account) { "{event.bay.number}: {outcome(account)}" } else { none }
+    if event.kind is :truck_left(bay, account) { "{bay.number}: {outcome(account)}" } else { none }
   })
 
   "Trucks gone! " + notes.join(", ")
@@ -67,12 +65,13 @@ fn outcome(account: Account) -> Text {
 
 fn Event.headline(self) -> Text {
   match @kind {
-    :delivered => "Delivered! Buyer {@bay.number} hauls it aboard."
-    :bruised => "Thud! Buyer {@bay.number}'s tuna is bruised."
-    :sunk => "Splash! Buyer {@bay.number}'s tuna goes back to sea."
-    :truck_left(account) if account.left_behind > 0 =>
-      "Truck {@bay.number} leaves {account.left_behind} fish behind."
-    :truck_left(account) if account.tip > 0 => "Truck {@bay.number} leaves, and tips {account.tip}."
-    :truck_left(_) => "Truck {@bay.number} leaves, with no tip."
+    :delivered(fish) => "Delivered! Buyer {fish.bay.number} hauls it aboard."
+    :bruised(fish) => "Thud! Buyer {fish.bay.number}'s tuna is bruised."
+    :sunk(fish) => "Splash! Buyer {fish.bay.number}'s tuna goes back to sea."
+    :truck_left(bay, account) if account.left_behind > 0 =>
+      "Truck {bay.number} leaves {account.left_behind} fish behind."
+    :truck_left(bay, account) if account.tip > 0 =>
+      "Truck {bay.number} leaves, and tips {account.tip}."
+    :truck_left(bay, _) => "Truck {bay.number} leaves, with no tip."
   }
 }

@@ -26,11 +26,12 @@ test "nothing is news twice" (status: tuna.Status, is_bruised: Bool) {
   expect headlines(fish, fish).is_empty()
 }
 
-fn event(kind: Kind, bay: Bay) -> Event { Event { kind, bay, place: vec2(0.0, 0.0) } }
+fn fish_for(bay: Bay) -> Tuna { Tuna { ..sound, bay } }
 
 fn departure(bay: Bay, tip: Int = 0, left_behind: Size = 0) -> Event {
   delivered = 8 - left_behind
-  event(:truck_left(Account { delivered, bruised: 0, sunk: 0, left_behind, tip, pay: 0 }), bay)
+  account = Account { delivered, bruised: 0, sunk: 0, left_behind, tip, pay: 0 }
+  Event { kind: :truck_left(bay, account) }
 }
 
 test "a truck is named with its tip, or how many it left behind" {
@@ -40,7 +41,10 @@ test "a truck is named with its tip, or how many it left behind" {
 }
 
 test "no news of a fish hides a truck, and the latest shows beside it" {
-  var recent: List<Event> = [event(:delivered, :five), event(:sunk, :one)]
+  var recent: List<Event> = [
+    Event { kind: :delivered(fish_for(:five)) },
+    Event { kind: :sunk(fish_for(:one)) },
+  ]
   recent.insert(each(0..=2), departure(:five, tip: 1438))
   expect summary(recent, 80)
     == "Truck 5 leaves, and tips 1438.  Splash! Buyer 1's tuna goes back to sea."
@@ -53,7 +57,7 @@ test "trucks that leave together are all named" {
 
 test "however many trucks leave, the news fits in 80 columns" {
   bays = Bay.all[..each(1..=5)]
-  latest = event(each(Kind.delivered, Kind.bruised, Kind.sunk), :one)
+  latest = Event { kind: each(Kind.delivered(sound), Kind.bruised(sound), Kind.sunk(sound)) }
   line =
     summary(bays.map(bay => departure(bay, tip: 1438)) + [latest], 80) else panic("there's news")
   expect line.size <= 80 and line.count("1438") == bays.size

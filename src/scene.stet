@@ -66,16 +66,16 @@ pub fn paint(edit canvas: Picture, morning: Shift, player: Porter) {
 // A ring that spreads from where something has just happened to a fish.
 pub fn paint_ripple(edit canvas: Picture, event: Event) {
   if event.age >= ripple_beats { return }
-  ink: Ink = match event.kind {
-    :delivered => bay_ink(event.bay)
-    :bruised => :bruise
-    :sunk => :splash
-    :truck_left(_) => return
+  (ink, place) = match event.kind {
+    :delivered(fish) => (bay_ink(fish.bay), fish.body.middle)
+    :bruised(fish) => (Ink.bruise, fish.body.middle)
+    :sunk(fish) => (Ink.splash, fish.body.middle)
+    :truck_left(_, _) => return
   }
 
   radius = 2.0 + F64(event.age) * 0.4
-  canvas.shade(square_around(event.place, radius), point => {
-    if radius - 0.8 < (point - event.place).length() < radius { ink } else { none }
+  canvas.shade(square_around(place, radius), point => {
+    if radius - 0.8 < (point - place).length() < radius { ink } else { none }
   })
 }
 
