@@ -40,8 +40,8 @@ pub type App {
     }
   }
 
-  // Nor does it take a fish out of the harbor.
-  claim every method {
+  // Only the gaff takes a fish out of the harbor.
+  claim every method except [gaff] {
     if old @phase is not :finished { shift.gaffs_nothing(old @shift, @shift) }
   }
 
@@ -121,4 +121,10 @@ pub fn App.call_next(edit self) {
   claim if old @phase is not :working { identical(self, old self) }
 
   if @phase is :working { @shift.call_next() }
+}
+
+pub fn App.gaff(edit self) {
+  claim if old @phase is not :working { identical(self, old self) }
+
+  if @phase is :working { @recent.push(Event { kind: :gaff(@shift.gaff()) }) }
 }

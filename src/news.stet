@@ -1,9 +1,14 @@
-// What has just happened to a fish or a truck, for the player to be told.
+// What has just happened to a fish or a truck, or with the gaff, for the player to be told.
 import ./dock { Bay }
-import ./shift { Account, Shift }
+import ./shift { Account, Gaffing, Shift }
 import ./tuna { Tuna }
 
-pub type Kind = delivered(Tuna) | bruised(Tuna) | sunk(Tuna) | truck_left(Bay, Account)
+pub type Kind =
+  | delivered(Tuna)
+  | bruised(Tuna)
+  | sunk(Tuna)
+  | gaff(Gaffing)
+  | truck_left(Bay, Account)
 
 // `age` is in beats.
 pub data Event { kind: Kind, age: Size = 0 }
@@ -35,7 +40,7 @@ pub fn departures(were_open: [Bay], morning: Shift) -> List<Event> {
     .map(bay => { Event { kind: :truck_left(bay, morning.account(bay)) } })
 }
 
-// Names every truck that has just left, and then gives the latest news of a fish if there's room.
+// Names every truck that has just left, and then gives the latest other news if there's room.
 pub fn summary(recent: [Event], columns: Size) -> Text? {
   of_fish =
     recent.last_where(event => event.kind is not :truck_left(_, _)).map(event => event.headline())
@@ -68,6 +73,11 @@ fn Event.headline(self) -> Text {
     :delivered(fish) => "Delivered! Buyer {fish.bay.number} hauls it aboard."
     :bruised(fish) => "Thud! Buyer {fish.bay.number}'s tuna is bruised."
     :sunk(fish) => "Splash! Buyer {fish.bay.number}'s tuna goes back to sea."
+    :gaff(:gaffed(bay, gaffs_left)) =>
+      "Gaffed buyer {bay.number}'s tuna! {gaffs_left.with_noun("gaff", "gaffs")} left."
+    :gaff(:no_gaff_left) => "No gaff is left this morning."
+    :gaff(:harbor_empty) => "There's no fish to gaff."
+    :gaff(:trucks_gone) => "No fish to gaff: its truck has left."
     :truck_left(bay, account) if account.left_behind > 0 =>
       "Truck {bay.number} leaves {account.left_behind} fish behind."
     :truck_left(bay, account) if account.tip > 0 =>

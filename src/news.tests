@@ -62,3 +62,13 @@ test "however many trucks leave, the news fits in 80 columns" {
     summary(bays.map(bay => departure(bay, tip: 1438)) + [latest], 80) else panic("there's news")
   expect line.size <= 80 and line.count("1438") == bays.size
 }
+
+test "any news of the gaff shows beside that of one truck or two" {
+  trucks = Bay.all[..each(1, 2)].map(bay => departure(bay, tip: 1438))
+  latest = Event {
+    kind: :gaff(each(:gaffed(:three, 2), :no_gaff_left, :harbor_empty, :trucks_gone)),
+  }
+
+  line = summary(trucks + [latest], 80) else panic("there's news")
+  expect line.size <= 80 and line.starts_with("Truck") and line.ends_with(latest.headline())
+}

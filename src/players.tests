@@ -188,6 +188,20 @@ pub fn act_on(edit game: App, whim: Whim) {
   game.push()
 }
 
+// Shoves the southernmost fish at the water until one more is in the harbor.
+pub fn sink_one(edit game: App) {
+  sunk = game.shift.tally().sunk
+  game.porter.strength = 9
+  while game.shift.tally().sunk == sunk {
+    lot = game.shift.lots.find_max_by(fish => fish.place()?.y else 0.0)
+      else panic("there are forty")
+    go_to(edit game, best_spot(game, lot, :middle, vec2(0.0, 1.0)))
+    game.push()
+    wait_for_calm(edit game)
+    game.beat()
+  }
+}
+
 // A few careful deliveries, and then reckless shoves until no two headings of the tally have the
 // same count, so that one that's shown in the place of another is noticed.
 pub fn mixed_morning() -> App {

@@ -70,7 +70,7 @@ pub fn paint_ripple(edit canvas: Picture, event: Event) {
     :delivered(fish) => (bay_ink(fish.bay), fish.body.middle)
     :bruised(fish) => (Ink.bruise, fish.body.middle)
     :sunk(fish) => (Ink.splash, fish.body.middle)
-    :truck_left(_, _) => return
+    :gaff(_) | :truck_left(_, _) => return
   }
 
   radius = 2.0 + F64(event.age) * 0.4

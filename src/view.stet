@@ -68,6 +68,7 @@ fn play(edit game: App) {
   if ui.is_pressed(:char(' ')) { game.push() }
   if ui.is_pressed(:tab) { game.porter.switch_aim() }
   if dialogs.is_any_pressed("cC") { game.call_next() }
+  if dialogs.is_any_pressed("gG") { game.gaff() }
 
   // Q is next to W, A and 1, so it only pauses, and a second press quits.
   if dialogs.is_any_pressed("pPqQ?") or ui.is_pressed(:escape) { game.pause() }

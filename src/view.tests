@@ -258,6 +258,83 @@ test "the pause lists C, which does nothing there" {
   expect sitting.screen().contains("c             call the next buyer, so only their fish come out")
 }
 
+test "G lifts the charge, and the buyer and the gaffs left are news for two seconds" {
+  var sitting = at_work()
+  sitting.press("wawdwawd9 ")
+  sitting.wait(40)
+  sitting.press(each("g", "G"))
+  expect sitting.line(0).ends_with(" Bruised 1  Harbor 0  Left behind 0  To go 40")
+  expect sitting.line(1).contains("Pay 0 ")
+  for _ in 0..50 {
+    expect sitting.line(23) == "Gaffed buyer 4's tuna! 2 gaffs left."
+    sitting.wait(1)
+  }
+
+  expect sitting.line(23) == key_help
+  players.deliver(edit sitting.game, 0)  // This clears a mark for it.
+  earned = sitting.game.shift.pay()
+  players.deliver(edit sitting.game, 1)
+  expect sitting.line(1).contains("Pay {earned + 41} ")
+}
+
+test "each morning has three gaffs, however many the last one used" {
+  var sitting = at_work()
+  for presses in [4, 1, 4] {
+    for _ in 0..4 { players.sink_one(edit sitting.game) }
+    endings = [
+      "! 2 gaffs left.",
+      "! 1 gaff left.",
+      "! 0 gaffs left.",
+      "No gaff is left this morning.",
+    ]
+    for ending in endings[..presses] {
+      sitting.press("g")
+      expect sitting.line(23).ends_with(ending)
+    }
+
+    expect sitting.line(0).contains(" Harbor {4 - min(presses, 3)} ")
+    sitting.press("pt\r")
+    sitting.wait(1)
+  }
+}
+
+test "G uses no gaff if the harbor is empty, and does nothing in a pause" {
+  var sitting = at_work()
+  sitting.press("g")
+  expect sitting.line(23) == "There's no fish to gaff."
+  sitting.press("wawdwawd9 ")
+  sitting.wait(40)
+  sitting.press("p")
+  held = copy sitting.game
+  sitting.press("g")
+  expect sitting.game == held
+  sitting.press("\rg")
+  expect sitting.line(23) == "Gaffed buyer 4's tuna! 2 gaffs left."
+}
+
+test "G does nothing in the briefing or the final tally" {
+  var sitting = Sitting.new()
+  if each(false, true) {
+    sitting = at_work()
+    players.sink_one(edit sitting.game)
+    sitting.press("pt")
+  }
+
+  held = copy sitting.game
+  sitting.press("g")
+  expect sitting.game == held
+}
+
+test "the news says so if G is too late for a fish's truck" {
+  var sitting = at_work(five_due_first)
+  players.sink_one(edit sitting.game)
+  sitting.skip(8 * 60)
+  held = copy sitting.game.shift
+  sitting.press("g")
+  expect sitting.game.shift == held
+  expect sitting.line(23) == "Truck 4 leaves 7 fish behind.  No fish to gaff: its truck has left."
+}
+
 test "a second q quits" {
   var sitting = at_work()
   sitting.press(each("qq", "QQ"))

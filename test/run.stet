@@ -33,6 +33,8 @@ fn main() {
   terminal.add("\r9".bytes)
   wait_for(terminal, edit screen, "Strength 9")
   wait_for(terminal, edit screen, "kg for bay")
+  terminal.add("g".bytes)
+  wait_for(terminal, edit screen, "no fish to gaff")
   terminal.add(" ".bytes)
   wait_for(terminal, edit screen, " in 3:5")
   terminal.add("qq".bytes)
