@@ -11,13 +11,13 @@ const goal = "The auction is over, and forty frozen tuna have to reach their buy
   + "It fits a bay only lengthwise, so fish for bays 1 and 2 need a spin."
 
 const advice = "The gray shape shows where a push would end on dry, open concrete. But each fish "
-  + "glazes the floor, and ice carries the next one farther. Hard knocks bruise, and the harbor "
-  + "keeps what it gets."
+  + "glazes the floor, and ice carries the next one farther. Hard knocks and gaffs bruise."
 
 const terms = "The trucks leave after 4, 6, 8, 10 and 12 minutes, as their carts show, or once "
   + "all eight of their fish are delivered or sunk. Late fish are left behind. "
   + "A delivery pays a coin a kilo, or half if it's bruised, and a fish in the harbor costs a coin "
-  + "a kilo. A full truck tips two coins for each whole second that it's early."
+  + "a kilo, unless you gaff it before its truck goes. "
+  + "A full truck tips two coins for each whole second that it's early."
 
 const controls = [
   ("arrows, wasd", "tap to step, hold to run"),
@@ -25,6 +25,7 @@ const controls = [
   ("tab", "aim at its middle to slide, or its tail to spin"),
   ("1 to 9", "choose how hard to push"),
   ("c", "call the next buyer, so only their fish come out"),
+  ("g", "gaff the last fish that fell in, 3 times a morning"),
 ]
 
 // Each column is as wide as its heading.

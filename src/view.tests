@@ -216,7 +216,7 @@ test "the clock waits for the player to read the briefing" {
   expect sitting.screen().contains("enter start")
 }
 
-test "the briefing shows whole at 80 by 24, and explains the bays, the timetable, C and the pay" {
+test "the briefing shows whole at 80 by 24, and explains the bays, the timetable, C, G and the pay" {
   var sitting = Sitting.new()
   screen = sitting.screen()
   words = sitting.dialog().join(" ")
@@ -225,6 +225,10 @@ test "the briefing shows whole at 80 by 24, and explains the bays, the timetable
   expect words.contains("fits a bay only lengthwise, so fish for bays 1 and 2 need a spin.")
   expect words.contains("The trucks leave after 4, 6, 8, 10 and 12 minutes")
   expect words.contains("c call the next buyer")
+  expect words.contains("g gaff the last fish that fell in, 3 times a morning")
+  expect words.contains("unless you gaff it before its truck goes.")
+    and words.contains("gaffs bruise.")
+  expect screen.contains("╭") and screen.contains("╯")
   expect words.contains("pays a coin a kilo")
     and words.contains("for each whole second that it's early.")
 }
@@ -333,6 +337,16 @@ test "the news says so if G is too late for a fish's truck" {
   sitting.press("g")
   expect sitting.game.shift == held
   expect sitting.line(23) == "Truck 4 leaves 7 fish behind.  No fish to gaff: its truck has left."
+}
+
+test "the pause lists G, and leaves every cart's time in view" {
+  var sitting = at_work(five_due_first)
+  sitting.session.resize(each((80, 24), (80, 25), (81, 99), (237, 24), (237, 61)))
+  sitting.press("p")
+  expect sitting.dialog().has("g gaff the last fish that fell in, 3 times a morning")
+  for sign in ["No.1  6:00", "No.2 10:00", "No.3 12:00", "No.4  8:00", "No.5  4:00"] {
+    expect sitting.screen().contains(sign)
+  }
 }
 
 test "a second q quits" {
