@@ -65,6 +65,8 @@ pub fn App.new(seed: u64) -> App { App { shift: Shift.new(seed), porter: Porter.
 
 // Starts or resumes work. After a shift has finished, this starts the next morning's.
 pub fn App.start_work(edit self) {
+  claim if old @phase is :finished { @shift.gaffs_left == 3 }
+
   if @phase is :finished { self = App { ..App.new(@seed +% 1), best_pay: @best_pay } }
   @phase = :working
 }
@@ -125,6 +127,11 @@ pub fn App.call_next(edit self) {
 
 pub fn App.gaff(edit self) {
   claim if old @phase is not :working { identical(self, old self) }
+
+  // At most one fish leaves the harbor, and a gaff is used just if one does.
+  spec before = old @shift
+  claim 0 <= before.gaffs_left - @shift.gaffs_left <= 1
+  claim before.tally().sunk - @shift.tally().sunk == before.gaffs_left - @shift.gaffs_left
 
   if @phase is :working { @recent.push(Event { kind: :gaff(@shift.gaff()) }) }
 }

@@ -26,6 +26,7 @@ pub type Shift {
   steps_done: Size = 0,
 }
   claim @lots.size == catch_size and @trails.size == catch_size and @fell_at.size == catch_size
+  claim every step in @fell_at { step <= @steps_done }
 
   // Only a whole fish at rest in its own bay is ever counted as delivered.
   claim every fish in @lots {
@@ -53,6 +54,7 @@ pub type Shift {
 
   claim every method { is_fair_change(old @lots, @lots) }
   claim every method except [gaff] { gaffs_nothing(old self, self) }
+  claim every method { times_each_fall(old self, self) }
 
   // Glaze is never lost.
   claim every method { glaze.is_nowhere_thinner(@glaze, old @glaze) }
@@ -89,6 +91,14 @@ pub spec fn gaffs_nothing(before: Shift, after: Shift) -> Bool {
   }
 }
 
+// Fish that have just fallen in share a time later than any before, and the rest keep theirs.
+spec fn times_each_fall(before: Shift, after: Shift) -> Bool {
+  every lot, fish in after.lots {
+    has_just_fallen = fish.status is :sunk and before.lots[lot].status is not :sunk
+    after.fell_at[lot] == if has_just_fallen { before.steps_done + 1 } else { before.fell_at[lot] }
+  }
+}
+
 // A bruised fish is also under one of the other four headings.
 pub data Tally { delivered: Size, bruised: Size, sunk: Size, left_behind: Size, to_go: Size }
 
@@ -113,7 +123,7 @@ pub type Gaffing =
   | trucks_gone  // of all the fish that are in the harbor
 
 pub fn Shift.new(seed: u64) -> Shift {
-  claim result.pay() == 0 and result.call is none
+  claim result.pay() == 0 and result.call is none and result.gaffs_left == 3
 
   Shift {
     lots: auction.sell_catch(seed),
@@ -202,7 +212,52 @@ pub fn Shift.is_over(self) -> Bool { @trucks.all(truck => truck.has_left) }
 
 pub fn Shift.call_next(edit self) { @call = auction.next_call(@lots, @call) }
 
+spec fn can_be_got_back(morning: Shift, fish: Tuna) -> Bool {
+  fish.status is :sunk and not morning.truck(fish.bay).has_left
+}
+
+spec fn is_last_to_get_back(morning: Shift, lot: Size) -> Bool {
+  lot < catch_size
+    and can_be_got_back(morning, morning.lots[lot])
+    and every other, fish in morning.lots {
+      if other != lot and can_be_got_back(morning, fish) {
+        (time, other_time) = (morning.fell_at[lot], morning.fell_at[other])
+        time > other_time or (time == other_time and lot > other)
+      }
+    }
+}
+
 pub fn Shift.gaff(edit self) -> Gaffing {
+  // It works whenever there's a gaff left and a fish to get back, and otherwise says why not.
+  claim match result {
+    :no_gaff_left => old @gaffs_left == 0
+    :harbor_empty => every fish in old @lots { fish.status is not :sunk }
+    :trucks_gone => (old self).tally().sunk > 0
+      and every fish in old @lots { not can_be_got_back(old self, fish) }
+    :gaffed(_, gaffs_left) => gaffs_left == @gaffs_left and @gaffs_left == old @gaffs_left - 1
+  }
+
+  claim result is :gaffed(_, _) or identical(self, old self)
+
+  // The last to fall in is in the hall, bruised and at rest, and no other fish changes.
+  claim if result is :gaffed(bay, _) {
+    any lot, fish in @lots {
+      is_last_to_get_back(old self, lot)
+        and fish.bay == bay
+        and fish.status is :waiting
+        and fish.is_bruised
+        and fish.body.is_at_rest()
+        and every other in 0..catch_size {
+          other == lot or identical(@lots[other], (old @lots)[other])
+        }
+    }
+  }
+
+  claim identical(@glaze, old @glaze) and @trucks == old @trucks and @call == old @call
+
+  // A gaff never costs the porter anything.
+  claim @pay() >= (old self).pay()
+
   if @gaffs_left == 0 { return :no_gaff_left }
   if @tally().sunk == 0 { return :harbor_empty }
   lot = @next_to_gaff() else return :trucks_gone
@@ -214,6 +269,11 @@ pub fn Shift.gaff(edit self) -> Gaffing {
 
 // A buyer's account is closed once their truck has left, so the gaff passes over their fish.
 fn Shift.next_to_gaff(self) -> Size? {
+  claim match result {
+    some(lot) => is_last_to_get_back(self, lot)
+    none => every fish in @lots { not can_be_got_back(self, fish) }
+  }
+
   List
     .filled_by(catch_size, lot => lot)
     .filter(lot => @lots[lot].status is :sunk and not @truck(@lots[lot].bay).has_left)
