@@ -87,22 +87,24 @@ fn is_under_belly(point: Vector, middle: Vector) -> Bool {
 fn belly(middle: Vector) -> List<Vector> {
   claim result.size <= 25
   claim if dock.floor.has(middle) { result.size > 0 }
+  claim lists_belly_up_to(result, middle, -2, 3)
 
-  nearest = middle.map(coordinate => coordinate.floor()) + 0.5
+  corner = middle.map(coordinate => coordinate.floor())
   var centers = List<Vector>()
-  spec has_nearest = is_under_belly(nearest + vec2(0.0, 0.0), middle)
-  prove if dock.floor.has(middle) { has_nearest } by {
-    spec offset = nearest + vec2(0.0, 0.0) - middle
+  prove if dock.floor.has(middle) { is_under_belly(center_near(middle, 0, 0), middle) } by {
+    spec offset = center_near(middle, 0, 0) - middle
     prove offset.x.abs() <= 1.0 and offset.y.abs() <= 1.0
   }
 
   for down in -2..3 {
     invariant centers.size <= 5 * (down + 2)
+    invariant lists_belly_up_to(centers, middle, -2, down)
 
     for across in -2..3 {
-      invariant if has_nearest and (down > 0 or (down == 0 and across > 0)) { centers.size > 0 }
+      invariant lists_belly_up_to(centers, middle, across, down)
 
-      center = nearest + vec2(F64(across), F64(down))
+      center = corner + vec2(F64(across), F64(down)) + 0.5
+      prove identical(center, center_near(middle, across, down))
       if is_under_belly(center, middle) { centers.push(center) }
     }
   }

@@ -322,6 +322,40 @@ spec fn keeps_its_time(before: Shift, after: Shift, bay: Bay) -> Bool {
   }
 }
 
+// Each fish stays where it is, or is lifted off the floor and leaves a coat of glaze.
+spec fn only_hauls_off(before: Shift, after: Shift) -> Bool {
+  glaze.is_nowhere_thinner(after.glaze, before.glaze) and every lot, fish in after.lots {
+    identical(fish, before.lots[lot])
+      or (fish.place() is none
+        and has_laid_trail(before.lots[lot], fish, before.glaze, after.glaze))
+  }
+}
+
+proof fn hauls_add_up(first: Shift, second: Shift, third: Shift) {
+  require only_hauls_off(first, second), only_hauls_off(second, third)
+
+  claim only_hauls_off(first, third)
+}
+
+// A fish can move and be hauled off in the same step.
+proof fn trails_join_up(first: Shift, moved: Shift, hauled: Shift) {
+  require every lot, fish in moved.lots {
+    has_laid_trail(first.lots[lot], fish, first.glaze, moved.glaze)
+  }
+
+  require glaze.is_nowhere_thinner(moved.glaze, first.glaze), only_hauls_off(moved, hauled)
+
+  claim every lot, fish in hauled.lots {
+    has_laid_trail(first.lots[lot], fish, first.glaze, hauled.glaze)
+  } by {
+    if first.lots[lot].place() is some(from)
+        and moved.lots[lot].place() is some(to)
+        and fish.place() is none {
+      glaze.move_and_lift_glaze_all(first.glaze, moved.glaze, hauled.glaze, from, to)
+    }
+  }
+}
+
 // The fish move first, so one that arrives in a truck's last step counts.
 pub fn Shift.step(edit self) {
   // A fish that has come to rest in its bay in time is never left uncounted.
@@ -334,8 +368,14 @@ pub fn Shift.step(edit self) {
   // A fish's hardest knock on the curbs and carts is judged, wherever it happens.
   claim after collisions.bounce_off_solids(_, _) returned speed { Tuna.take_knock(_, speed) called }
 
+  // A fish glazes the floor that it uncovers, whether it slides, is knocked, sinks, is delivered or
+  // is hauled off.
+  claim every lot, fish in @lots { has_laid_trail((old @lots)[lot], fish, old @glaze, @glaze) }
+
   @move_fish()
+  spec moved = self
   for index, bay in Bay.all {
+    invariant only_hauls_off(moved, self)
     invariant every fish in @lots { not (fish.status is :on_dock and rests_in_its_bay(fish)) }
     invariant every lot, fish in @lots { counts_arrival((old @lots)[lot], fish) }
     invariant every other: Bay {
@@ -346,25 +386,33 @@ pub fn Shift.step(edit self) {
       }
     }
 
+    spec before = self
     @run_clock(bay)
+    proof hauls_add_up(moved, before, self)
   }
+
+  proof trails_join_up(old self, moved, self)
 }
 
 pub fn Shift.send_trucks_off(edit self) {
-  claim @is_over()
+  claim @is_over() and only_hauls_off(old self, self)
   claim every lot, fish in @lots { counts_arrival((old @lots)[lot], fish) }
 
   for bay in Bay.all {
+    invariant only_hauls_off(old self, self)
     invariant every lot, fish in @lots {
       fish.status is :on_dock or counts_arrival((old @lots)[lot], fish)
     }
 
+    spec before = self
     @send_off(bay)
+    proof hauls_add_up(old self, before, self)
   }
 }
 
 fn Shift.run_clock(edit self, bay: Bay) {
   claim keeps_its_time(old self, self, bay)
+  claim only_hauls_off(old self, self)
   claim every other: Bay { other == bay or @truck(other) == (old self).truck(other) }
   claim every lot, fish in @lots {
     identical(fish, (old @lots)[lot])
