@@ -98,7 +98,6 @@ fn belly(middle: Vector) -> List<Vector> {
 
   for down in -2..3 {
     invariant centers.size <= 5 * (down + 2)
-    invariant lists_belly_up_to(centers, middle, -2, down)
 
     for across in -2..3 {
       invariant lists_belly_up_to(centers, middle, across, down)

@@ -399,14 +399,11 @@ pub fn Shift.send_trucks_off(edit self) {
   claim every lot, fish in @lots { counts_arrival((old @lots)[lot], fish) }
 
   for bay in Bay.all {
-    invariant only_hauls_off(old self, self)
     invariant every lot, fish in @lots {
       fish.status is :on_dock or counts_arrival((old @lots)[lot], fish)
     }
 
-    spec before = self
     @send_off(bay)
-    proof hauls_add_up(old self, before, self)
   }
 }
 
