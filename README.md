@@ -17,6 +17,7 @@ NO_COLOR set, it draws in plain characters.
 | Tab | Aim at its middle to slide it, or at its tail to spin it |
 | 1 to 9 | Choose how hard to push |
 | C | Call the next buyer who has fish in the hall, so that only theirs come out. After the last, call any |
+| G | Gaff the last fish that fell into the harbor, up to three times a morning |
 | P, Q or Esc | Pause. Then Enter resumes, T sends the trucks off early, and Q quits |
 
 One or two taps are a pace each. A terminal can't tell taps from a held key, so three very quick
@@ -40,17 +41,24 @@ A delivered fish earns a coin a kilo, or half that, rounded down, if it's bruise
 costs a coin a kilo. A truck that leaves with all eight tips two coins for each whole second that it's
 early. The final tally gives your best morning since you started the game.
 
+G gaffs the fish that fell in last, wherever you stand. That lifts its charge but bruises it, and it
+goes back to its old place in the hall, to come out like any other. You have three gaffs each morning.
+A fish whose truck has left can't be got back, so G passes over it. Take care with a buyer's last fish,
+since the truck leaves the moment that it falls in.
+
 ## What's proved
 **The tally**
 - A fish counts as delivered only if it's neither sliding nor spinning, and every corner of its
   outline is in its own bay. Until its truck has left, such a fish is never left on the dock uncounted,
   or left behind. Working out the outline is only tested.
 - A fish is in the harbor only if its middle passed the edge, and no such fish stays on the dock.
-- A fish that's delivered, in the harbor or left behind stays so for the rest of the morning. No fish
-  changes its number or its weight, or loses a bruise. The pole touches one fish, and never bruises it.
+- A fish that's delivered or left behind stays so for the rest of the morning, and only the gaff takes
+  one out of the harbor. No fish changes its number or its weight, or loses a bruise. The pole touches
+  one fish, and never bruises it.
 - The tally counts each fish that's delivered, bruised, in the harbor or left behind once, and none
-  of those counts ever drops. Those delivered, in the harbor, left behind and still to go add up to
-  forty. Showing the tally, and the counts in each buyer's row, are only tested.
+  of those counts ever drops, except the harbor's by one for each gaff. Those delivered, in the harbor,
+  left behind and still to go add up to forty. Showing the tally, and the counts in each buyer's row,
+  are only tested.
 - Whenever a fish is bounced off the curbs and carts, that knock is judged, wherever it happens.
   Judging a knock adds a bruise just when its speed is over ten paces a second. Finding knocks,
   working out their speed, giving the bruise to the right fish, and knocks between fish, are only tested.
@@ -66,6 +74,17 @@ early. The final tally gives your best morning since you started the game.
   stays on a buyer who has none there, and calling does nothing outside work.
 - For a given call, the hall lets out only the first fish that answers it. That it's given the
   current call, and lets that fish out whenever a mark has room, are only tested.
+
+**The gaff**
+- A gaff brings back just one fish, with its number and weight, into the hall, bruised and at rest. It
+  changes no other fish, no glaze, no clock and not the call, and it never lowers the pay.
+- That fish is the last to fall in of those whose trucks haven't left. Of two that fell in during the
+  same hundredth of a second, it's the later in the auction's order.
+- Each morning starts with three gaffs. Each fish that's brought back uses one, and nothing else uses
+  one or gives one back.
+- The gaff fails only if none is left or there's no such fish, and then changes nothing but the news.
+  It does nothing outside work. That G reaches for it during work, the news, and how the fish comes
+  out again, are only tested.
 
 **Pay**
 - Pay starts at nothing. It's always what the rules give for each of the forty fish and each of the
@@ -93,9 +112,10 @@ tested. So is turning the porter's place, aim and strength into a push.
 **The floor**
 - Glaze never gets thinner anywhere during a morning.
 - Each square that a fish's belly uncovers gets thicker, up to eight coats, whether the fish slides,
-  is knocked, sinks, is delivered or is hauled off. Laying that trail doesn't change the glaze that
-  its own slide feels. Which squares those are, that they get just one coat and the rest get none,
-  and when a slide begins and ends, are only tested.
+  is knocked, sinks, is delivered or is hauled off. That holds for each whole hundredth of a second
+  of work, even if a fish both moves and is hauled off in it, and for sending the trucks off. Laying
+  that trail doesn't change the glaze that its own slide feels. Which squares those are, that they
+  get just one coat and the rest get none, and when a slide begins and ends, are only tested.
 
 **The porter**
 - The porter never steps beyond the rim, a pace outside the floor.
@@ -112,7 +132,7 @@ tested. So is turning the porter's place, aim and strength into a push.
 - The screen. Each heading of the tally shows its own count. The carts and their numbers, the bay
   lines, the edge, each thickness of glaze and the fish are drawn where they're judged. All of a
   fish stands out from the concrete, the glaze and the gray shape. The clocks, the news of each
-  truck, the briefing and the final tally show at 80 by 24.
+  truck, the briefing and the final tally show at 80 by 24. A pause leaves the carts' times in view.
 - That no fish is set down in the way of a moving one, and which fish the pole goes to.
 - The catch of eight fish for each buyer, the drawing of the timetable and the keys.
 - Whole mornings: played carefully, with one catch on each of the 120 timetables, to show that all
