@@ -47,6 +47,9 @@ A fish whose truck has left can't be got back, so G passes over it. Take care wi
 since the truck leaves the moment that it falls in.
 
 ## What's proved
+The proofs are about the game's rules. That each key does its own job and nothing more, and that the
+screen and the news show what happened, are only tested.
+
 **The tally**
 - A fish counts as delivered only if it's neither sliding nor spinning, and every corner of its
   outline is in its own bay. Until its truck has left, such a fish is never left on the dock uncounted,
@@ -57,23 +60,22 @@ since the truck leaves the moment that it falls in.
   one fish, and never bruises it.
 - The tally counts each fish that's delivered, bruised, in the harbor or left behind once, and none
   of those counts ever drops, except the harbor's by one for each gaff. Those delivered, in the harbor,
-  left behind and still to go add up to forty. Showing the tally, and the counts in each buyer's row,
-  are only tested.
-- Whenever a fish is bounced off the curbs and carts, that knock is judged, wherever it happens.
-  Judging a knock adds a bruise just when its speed is over ten paces a second. Finding knocks,
-  working out their speed, giving the bruise to the right fish, and knocks between fish, are only tested.
+  left behind and still to go add up to forty. The counts in each buyer's row are only tested.
+- A knock on a curb or a cart bruises if its speed is over ten paces a second, and otherwise doesn't,
+  wherever it happens. Finding knocks, working out their speed, giving the bruise to the right fish,
+  and knocks between fish, are only tested.
 
 **The trucks and the call**
 - A truck leaves by itself just when its clock runs out, or all its fish are delivered or in the
   harbor. A fish that stops in its bay or falls in during that last hundredth of a second is counted
-  first. The times that the clocks start from are only tested.
+  first. The times that the clocks start from, and how fast they run, are only tested.
 - A fish is left behind only once its truck has left, and then none of that buyer's are still to go.
 - Once a truck has left, nothing changes its buyer's fish, tip or pay until the next morning.
 - The morning ends just when every truck has left. Sending them off leaves none waiting.
-- The call moves to the next higher buyer with fish in the hall, or to any if there's none. It never
-  stays on a buyer who has none there, and calling does nothing outside work.
-- For a given call, the hall lets out only the first fish that answers it. That it's given the
-  current call, and lets that fish out whenever a mark has room, are only tested.
+- The call never stays on a buyer who has no fish in the hall, and calling does nothing outside work.
+- The next call is the next higher buyer with fish in the hall, or "any" if there's none. The next fish
+  out is the first in the hall that the call allows. That both go by the call that's now in force,
+  and that the fish comes out whenever a mark has room, are only tested.
 
 **The gaff**
 - A gaff brings back just one fish, with its number and weight, into the hall, bruised and at rest. It
@@ -83,15 +85,13 @@ since the truck leaves the moment that it falls in.
 - Each morning starts with three gaffs. Each fish that's brought back uses one, and nothing else uses
   one or gives one back.
 - The gaff fails only if none is left or there's no such fish, and then changes nothing but the news.
-  It does nothing outside work. That G reaches for it during work, the news, and how the fish comes
-  out again, are only tested.
+  It does nothing outside work. How the fish comes out again is only tested.
 
 **Pay**
 - Pay starts at nothing. It's always what the rules give for each of the forty fish and each of the
   five tips, counted once. A buyer's pay is that of their own fish and tip, and is never below zero
-  unless one is in the harbor. Showing the pay is only tested.
-- The best changes only as a morning finishes, and becomes that morning's pay just if it's the first
-  or the highest.
+  unless one is in the harbor.
+- Your best morning is the highest pay of those that you've finished since you started the game.
 
 **Slide and spin**
 
@@ -99,8 +99,8 @@ These are about one push, or one step of a hundredth of a second, for places and
 beyond those seen in play. That the steps add up to a whole slide, with its collisions, is only
 tested. So is turning the porter's place, aim and strength into a push.
 - The same push on a fish with the same weight, place, heading and motion does the same thing. Only
-  those and the glaze beneath it decide how it slides on. That each step slides it once, and that
-  only collisions move or stop it otherwise, are only tested.
+  those and the glaze beneath it decide how it slides on. That each step slides it once, on the
+  glaze that's really there, and that only collisions move or stop it otherwise, are only tested.
 - A push at the middle adds no spin. It starts a resting fish along the line of the push, and starts
   a heavier one slower.
 - A push whose line misses the middle, by a hundredth of a pace or more, spins a resting fish the
@@ -113,9 +113,10 @@ tested. So is turning the porter's place, aim and strength into a push.
 - Glaze never gets thinner anywhere during a morning.
 - Each square that a fish's belly uncovers gets thicker, up to eight coats, whether the fish slides,
   is knocked, sinks, is delivered or is hauled off. That holds for each whole hundredth of a second
-  of work, even if a fish both moves and is hauled off in it, and for sending the trucks off. Laying
-  that trail doesn't change the glaze that its own slide feels. Which squares those are, that they
-  get just one coat and the rest get none, and when a slide begins and ends, are only tested.
+  of work, even if a fish both moves and is hauled off in it, and for sending the trucks off. Which
+  squares those are, and that they get just one coat and the rest get none, are only tested.
+- Each coat is recorded as it's laid, so that a slide can leave out its own trail. That a fish really
+  is sped by earlier trails, and not by the one that it's laying, is only tested.
 
 **The porter**
 - The porter never steps beyond the rim, a pace outside the floor.
