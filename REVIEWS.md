@@ -31,3 +31,51 @@ README.md or NOTES.md gives each of these, but they can cost a player something.
    gaffs. There's no way to look it up without using one.
 4. **Two limits of the keys.** Three taps 0.12 seconds apart move you five paces. Esc with D straight
    after it doesn't pause, so the clocks run on.
+
+## 2027-01-08, a second look (0a8abcb)
+**One bug found.** It's rare, and in the player's favor.
+
+### Bug: a hard knock near a corner can leave no bruise
+Each input starts with `App.new(SEED)` and Enter. I typed it into a `ui.Session` at 80 by 24, with
+0.2 seconds after each tap. The speeds are how fast the two skins close as they first touch, which I
+worked out from the drawn outlines, apart from the game's code.
+
+**On a cart.** With seed 167, tap S six times, to stand at (8, 28) by a fish of 107 kg for bay 2.
+Choose a strength and press Space. The fish slides nose first into the west side of cart 5, at its
+corner.
+
+| Strength | The knock, in paces a second | Right answer | The top line shows |
+|-|-|-|-|
+| 7 | 11.3 | Bruised 1 | Bruised 1 |
+| 8 | 18.5 | Bruised 1 | **Bruised 0** |
+| 9 | 25.2 | Bruised 1 | Bruised 1 |
+
+At strength 8 the cart does turn the fish, but hardly slows it, from 18.6 paces a second to 17.0.
+
+**Between fish.** With seed 37, tap D five times and W eleven times, to stand at (13, 11) by a fish
+of 96 kg for bay 1. Press 9 and Space. It clips the fish on the middle mark at 18.9 paces a second,
+and moves and turns it. Both should be bruised, but the top line shows **Bruised 0**. So it does at
+strengths 7 and 8, where the knocks are 12.4 and 15.5.
+
+**Why it's wrong.** Rule 9 of NOTES.md says that a hard knock leaves a bruise wherever it happens, and
+README.md puts the limit at ten paces a second. On the cart, the very same shot bruises when it's
+weaker. The tally misses a bruise, and such a fish would earn its full price and not half.
+
+**How often.** I tried each first push at a fish's middle, at strengths 4 to 9, on seeds 0 to 59. In
+53,782 of them the first knock was at 15 paces a second or more, and 25 of those bruised nothing. I
+found no gentle knock that left a bruise.
+
+### What else I tried
+- A whole idle morning of the built game, in real time. Each truck left within 0.2 seconds of its
+  time, and memory stayed at 3 MB.
+- Ctrl-Z with `fg` and `bg`, a resize while suspended, SIGSTOP and Ctrl-C. The clocks waited, and the
+  screen and the terminal came back. Also eight settings of TERM, LANG and NO_COLOR, and pipes in
+  place of the terminal.
+- 48 mornings with Space held down, herding up to 31 fish into the corners and against the carts. No
+  fish got into a curb or a cart, none rested more than 0.12 paces into another, and no beat took
+  over 3 ms, apart from drawing.
+- The tests' careful player on 300 other catches (seeds 1000 to 1299). It delivered all forty on 299.
+  On seed 1091 it spent three minutes on one fish and left it beside cart 5, where one push north
+  frees it, so I don't count that against rules 6 and 11.
+- A pause in the middle of a run. The porter goes two more paces once work resumes, with no key
+  pressed, much as when a held key is let go.
