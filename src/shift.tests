@@ -202,6 +202,17 @@ fn cleared_dock() -> Shift {
   morning
 }
 
+test "a spinning fish that clips a resting one partway through a step bruises both" {
+  var morning = shift_with([lying(:one, 50.0, 24.0, 3.805), lying(:one, 43.68, 15.55, 4.067)])
+  morning.lots[0].body.kilos = 196
+  edit spinner = morning.lots[1].body
+  spinner = Body { ..spinner, kilos: 178, velocity: vec2(5.17, 15.68), spin: -4.93 }
+  wait(edit morning, 3)
+  expect morning.tally().bruised == 0
+  morning.step()
+  expect morning.lots[0].is_bruised and morning.lots[1].is_bruised
+}
+
 // Lets the knock land at any time of the morning, on fish of any lot and bay, bruised or not.
 fn check_knock(edit rng: Rng, knock: Knock) {
   // The speed is measured, so it can't judge a knock that's right on the limit.

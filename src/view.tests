@@ -38,6 +38,14 @@ fn Sitting.wait_ms(edit self, milliseconds: Int) {
   }
 }
 
+// The taps are too slow to start a run.
+fn Sitting.tap(edit self, keys: Str) {
+  for key in keys.chars {
+    @press("{key}")
+    @wait(5)
+  }
+}
+
 // Unlike `wait`, this draws no screens, so it can cover minutes.
 fn Sitting.skip(edit self, seconds: Int, beats: Int = 0) {
   players.wait(edit @game, seconds * 25 + beats)
@@ -174,6 +182,27 @@ test "after Tab, Space spins the fish" {
   var sitting = at_work()
   sitting.press("w\t ")
   expect sitting.screen().contains("at the tail") and sitting.game.shift.lots[1].body.spin < 0.0
+}
+
+test "a fish that's shot into the corner of a cart is bruised" {
+  var sitting = at_work(167)
+  sitting.tap("ssssss")
+  expect sitting.game.porter.position == vec2(8.0, 28.0) and sitting.line(22).contains("107 kg")
+  sitting.press(each("7 ", "8 ", "9 "))
+  sitting.skip(5)
+  expect sitting.line(0).contains(" Bruised 1 ")
+}
+
+test "a fish that clips another bruises both if it's fast, and neither if it's slow" {
+  var sitting = at_work(37)
+  sitting.tap("d".repeat(5) + "w".repeat(11))
+  expect sitting.game.porter.position == vec2(13.0, 11.0) and sitting.line(22).contains("96 kg")
+  strength = each(5..=9)
+  sitting.press("{strength} ")
+  while sitting.game.shift.lots[1].place() == vec2(16.0, 22.0) { sitting.wait(1) }
+  expect sitting.game.shift.lots[1].body.kilos == 114
+  expect sitting.game.shift.lots[..2].all(fish => fish.is_bruised == (strength >= 7))
+  expect sitting.line(0).contains(if strength >= 7 { " Bruised 2 " } else { " Bruised 0 " })
 }
 
 test "a splash is announced and tallied, and then the keys are shown again" {
