@@ -1,11 +1,10 @@
-// Sets up random knocks: a fish that will just touch something after one more step. It goes by the
-// shapes that are drawn and how they move, and shares nothing with the code that bounces fish.
+// Sets up random knocks: a fish that will touch something at any time in the next step. It goes by
+// the shapes that are drawn and how they move, and shares nothing with the code that bounces fish.
 import math { tau }
 import random { Rng }
 import vectors { vec2 }
 import ./body { Body }
 import ./dock { Bay, Rect, Vector }
-import ./glaze
 import ./overlaps { curbs }
 
 // The carts of bays 1 to 3 are flush with the north curb, and the others run off the picture.
@@ -18,6 +17,8 @@ pub const solids: List<Rect> = [
 
 // How deep a touch is.
 const hair = 1e-9
+
+type Side = (Vector, Vector)
 
 pub type Motion = still | sliding | spinning | both
 
@@ -92,40 +93,85 @@ fn has_room(fish: Body, away: Vector) -> Bool {
   dock.quay.has(fish.middle) and solids.all(solid => backs_clear(fish, away, solid.corners()))
 }
 
-// Also returns the way out of the shape from there.
+// Half of all places are close to a corner. Also returns the way out of the shape from there.
 fn place_on_a_side(edit rng: Rng, shape: [Vector]) -> (Vector, Vector) {
   (from, to) = sides(shape)[rng.below(shape.size)]
-  (from.mix(to, 0.5 + up_to(edit rng, 0.49)), (to - from).perpendicular().normalize_or_zero())
+  from_end = 0.0001 + rng.float() * if rng.chance(0.5) { 0.5 } else { 0.2 / (to - from).length() }
+  share = if rng.chance(0.5) { from_end } else { 1.0 - from_end }
+  (from.mix(to, share), (to - from).perpendicular().normalize_or_zero())
 }
 
-fn sides(shape: [Vector]) -> List<(Vector, Vector)> {
+fn sides(shape: [Vector]) -> List<Side> {
   List.filled_by(shape.size, index => (shape[index], shape[(index + 1) % shape.size]))
 }
 
-fn sides_cross(shape: [Vector], other: [Vector]) -> Bool {
-  others = sides(other)
-  sides(shape).any(side => others.any(rival => straddles(side, rival) and straddles(rival, side)))
+fn sides_cross(shape: [Vector], other: [Vector]) -> Bool { any_cross(sides(shape), sides(other)) }
+
+fn any_cross(ours: [Side], others: [Side]) -> Bool {
+  ours.any(side => others.any(rival => straddles(side, rival) and straddles(rival, side)))
 }
 
-fn straddles(side: (Vector, Vector), line: (Vector, Vector)) -> Bool {
+fn straddles(side: Side, line: Side) -> Bool {
   along = line.1 - line.0
   (along.cross(side.0 - line.0) > 0.0) != (along.cross(side.1 - line.0) > 0.0)
 }
 
 // Scales the motion so that half of all knocks are near the speed that bruises, and then winds it
-// back a step. It's none if the touch is hardly a knock, or that leaves a fish off the floor.
+// back by all or part of a step. It's none if that leaves a fish off the floor, if the touch is
+// hardly a knock, or if there'd be another in the same step.
 fn about_to_land(edit rng: Rng, touching: [Body], point: Vector, away: Vector) -> Knock? {
   speed = closing_speed(touching, point, away)
   if speed < 5.0 { return none }
   wanted = if rng.chance(0.5) { 10.0 + up_to(edit rng, 1.0) } else { 1.0 + rng.float() * 39.0 }
+  lead = if rng.chance(0.2) { 0.01 } else { 0.0001 + rng.float() * 0.0099 }
   fish = touching.map(one => {
     (velocity, spin) = (one.velocity * (wanted / speed), one.spin * (wanted / speed))
-    Body { ..moved(one, velocity * -0.01), heading: one.heading - spin * 0.01, velocity, spin }
+    Body { ..moved(one, velocity * -lead), heading: one.heading - spin * lead, velocity, spin }
   })
 
   if not fish.all(one => dock.floor.has(one.middle)) { return none }
-  arriving = fish.map(one => one.after_slide(glaze.dry_friction, 0.01))
-  Knock { fish, speed: closing_speed(arriving, point, away) }
+  if not is_the_only_knock(fish, lead) { return none }
+  Knock { fish, speed: wanted }
+}
+
+// Whether just one thing is hit in the step, after `lead` seconds, and is still touched at its end.
+fn is_the_only_knock(fish: [Body], lead: F64) -> Bool {
+  landed = meetings(fish, lead)
+  if meetings(fish, 0.0).size > 0 or landed.size != 1 or meetings(fish, 0.01) != landed {
+    return false
+  }
+
+  // Two fish that have sunk into each other need room to be set clear. A gentle knock sinks in by
+  // up to ten paces a second.
+  [a, b] = fish else return true
+  room = 10.0 * (0.01 - lead)
+  Rect(-room, -room, room, room).corners().all(offset => {
+    meetings([moved(a, offset), moved(b, -offset)], 0.01).all(meeting => landed.has(meeting))
+  })
+}
+
+// The pairs of things that touch after this long. The solids are numbered first, and then the fin
+// and the trunk of each fish.
+fn meetings(fish: [Body], seconds: F64) -> List<(Int, Int)> {
+  var things = solids.map(solid => sides(solid.corners())), pairs = List<(Int, Int)>()
+  for one in fish {
+    parts = fin_and_trunk(one.after_slide(0.0, seconds))
+    for index, skin in parts {
+      for number, thing in things {
+        if any_cross(skin, thing) { pairs.push((things.size + index, number)) }
+      }
+    }
+
+    things.extend(parts)
+  }
+
+  pairs
+}
+
+// The outline starts and ends at the tips of the fin.
+fn fin_and_trunk(fish: Body) -> [List<Side>; 2] {
+  skin = sides(fish.outline())
+  [skin[..1] + skin[skin.size - 2..], copy skin[1..skin.size - 2]]
 }
 
 fn closing_speed(touching: [Body], point: Vector, away: Vector) -> F64 {

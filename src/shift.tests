@@ -234,6 +234,7 @@ fn check_knock(edit rng: Rng, knock: Knock) {
 }
 
 test "anywhere on a curb or a cart, a hard knock bruises and a gentle one doesn't" (seed: u64) {
+  set_time_limit(120s)
   var rng = random.new(seed)
   for solid in knocks.solids {
     for motion in [Motion.sliding, :spinning, :both] {
@@ -245,6 +246,7 @@ test "anywhere on a curb or a cart, a hard knock bruises and a gentle one doesn'
 }
 
 test "wherever two fish meet, a hard knock bruises both and a gentle one neither" (seed: u64) {
+  set_time_limit(120s)
   var rng = random.new(seed)
   for motion in [Motion.sliding, :spinning, :both] {
     for other_motion in Motion.all {
@@ -262,6 +264,50 @@ test "a fish that hits both curbs at once is bruised if either knock is hard" {
   var morning = shift_with([fish])
   morning.step()
   expect morning.lots[0].is_bruised == (max(to_west, to_north) > 10.0)
+}
+
+test "a knock that's exactly flat on bruises only above ten, whenever in a step it lands" {
+  (speed, gap) = (each(9.9, 10.0, 10.01), each(0.0, 0.001, 0.05, 0.098))
+  var fish = lying(:one, 5.0 + 4.75 + gap, 22.0)  // Its tail faces the west curb.
+  fish.body.velocity = -east * speed
+  var morning =
+    shift_with([fish, lying(:one, 40.0 - gap, 22.0), lying(:one, 49.5, 22.0, each(0.0, pi))])
+  morning.lots[1].body.velocity = east * speed
+  morning.step()
+  expect morning.lots[..3].all(one => one.is_bruised == (speed > 10.0))
+}
+
+test "a tail that slaps a curb just after the flank has brushed it is bruised" {
+  // The flank is a hair from the north curb and closes at 4. The tail closes at 15.
+  var fish = lying(:one, 40.0, 8.0, 0.04)
+  fish.body.middle.y += 6.001 - fish.body.outline()[8].y
+  fish.body = Body { ..fish.body, velocity: north * 6.0, spin: 2.0 }
+  var morning = shift_with([fish])
+  morning.step()
+  expect morning.lots[0].is_bruised
+}
+
+test "a knock carries on to a fish that's touching or all but touching, and bruises if it's hard" {
+  (speed, gap) = (each(12.0, 30.0), each(-0.01, 0.0, 0.01, 0.1))
+  (first, last) = each((0, 2), (2, 0))
+  var morning = cleared_dock()
+  morning.lots[first] = lying(:one, 30.49, 22.0)
+  morning.lots[1] = lying(:one, 40.0, 22.0)
+  morning.lots[last] = lying(:one, 49.5 + gap, 22.0)
+  morning.lots[first].body.velocity = east * speed  // The middle fish leaves at 65% of this.
+  wait(edit morning, 5)
+  expect morning.lots[first].is_bruised and morning.lots[1].is_bruised
+  expect not morning.lots[last].body.is_at_rest()
+    and morning.lots[last].is_bruised == (speed == 30.0)
+}
+
+test "a fish that rebounds gently from a curb can knock the one behind it hard" {
+  (speed, bruised) = each((7.0, 0), (9.0, 2))  // They then close at about 125% of this.
+  var morning =
+    shift_with([lying(:one, 9.76, 22.0, pi), lying(:one, 19.26 + each(0.01, 0.2), 22.0, pi)])
+  for lot in 0..2 { morning.lots[lot].body.velocity = -east * speed }
+  wait(edit morning, 5)
+  expect morning.tally().bruised == bruised
 }
 
 // Shoots a fish past one that lies the opposite way, `offset` paces to the side.
