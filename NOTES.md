@@ -18,8 +18,8 @@
 6. A fish never passes through a curb or a cart, or stops where my pole can't get it out.
 7. Once a truck has left, nothing changes its buyer's fish or pay.
 8. One or two presses of a direction, from standing, never move me more than a pace each.
-9. A hard knock leaves a bruise wherever it happens, whether the fish is sliding or spinning, and a
-   gentle one doesn't.
+9. A hard knock leaves a bruise wherever and whenever it lands, whether the fish is sliding or
+   spinning, and a gentle one doesn't.
 10. My pay is always exactly what the rules of pay give. No fish or tip is paid or charged twice.
 11. Careful play can deliver all forty, whatever the timetable.
 12. A gaff brings back just one fish, with its number and weight. It changes no other fish, no glaze
@@ -47,6 +47,10 @@
 - A delivered fish leaves the floor at once, with a coat of glaze where it lay. One in the wrong bay
   stays there, with no penalty.
 - A fish falls into the harbor when its middle passes the edge.
+- A knock's speed is how fast two skins, or a skin and a curb or a cart, close as they first touch.
+  Over ten paces a second bruises, and between fish it bruises both. Ten or less doesn't.
+- Each separate place where they touch is a knock of its own. Skins that are touching already are
+  judged by how fast they're driven together, so a hard knock carries through a pile of fish.
 - A fish is tallied as bruised once, however often it's knocked. The pole never bruises.
 - Each pass adds a coat of glaze, up to eight, where a push goes about five times as far. Glaze never
   melts.

@@ -32,6 +32,10 @@ end on dry concrete, with nothing in its way. The whiter the ice, the farther pa
 will go. A cart stops a slow fish safely, but a hard knock on a cart, a curb or another fish leaves
 a bruise, which turns its blue back purple.
 
+A knock is hard if the two close at over ten paces a second as they first touch, and between fish it
+bruises both. A graze that's over within a hundredth of a second, without moving or turning any fish,
+may go unnoticed.
+
 The five trucks are due out after 4, 6, 8, 10 and 12 minutes, in a new order each morning, and each
 cart shows its truck's time left. A truck goes sooner once all eight of its fish are delivered or in
 the harbor. Any others are left behind for good. Its cart and bay go too, so there's open water where
@@ -129,7 +133,8 @@ tested. So is turning the porter's place, aim and strength into a push.
   wedged against one can be pushed out. Two fish meet just when their drawn skins do, and nothing
   that isn't drawn knocks a fish, so a cart that has left doesn't.
 - That a hard knock bruises and a gentle one doesn't, on random knocks at every curb and cart and
-  between fish, whether they're sliding or spinning.
+  between fish, whether they're sliding or spinning, near corners too, and at any time in a step. A
+  few examples cover a knock that follows another within a hundredth of a second.
 - The screen. Each heading of the tally shows its own count. The carts and their numbers, the bay
   lines, the edge, each thickness of glaze and the fish are drawn where they're judged. All of a
   fish stands out from the concrete, the glaze and the gray shape. The clocks, the news of each

@@ -62,7 +62,9 @@ test "no fish is set down in the way of one that's sliding or spinning" (seed: u
     expect newcomers.all(fish => gap_between(moving, fish.body) >= 0.0)
     moving.slide(2.6, 0.01)
     is_by_a_cart = moving.middle.x > 29.0 and moving.middle.y > 32.0
-    if collisions.bounce_off_solids(edit moving, Bay.all) > 0.0 and is_by_a_cart { break }
+    velocity = moving.velocity
+    collisions.bounce_off_solids(edit moving, Bay.all)
+    if moving.velocity != velocity and is_by_a_cart { break }
   }
 }
 

@@ -1,4 +1,6 @@
 // Fish bounce off curbs, carts and each other.
+part first_touch
+
 import vectors { vec2 }
 import ./body { Body }
 import ./dock { Bay, Rect, Vector }
@@ -26,43 +28,39 @@ const solids = [
   Solid { area: Rect { ..Bay.five.cart, bottom: 200.0 }, bay: :five },
 ]
 
+// Only the open bays still have their carts.
+fn Solid.is_in_reach(self, fish: Body, open_bays: [Bay]) -> Bool {
+  if @bay is some(bay) and not open_bays.has(bay) { return false }
+  (@area.nearest(fish.middle) - fish.middle).length() <= fish.reach()
+}
+
 // `normal` is the way that the fish has to move, by `depth`, to be clear.
 data Contact { point: Vector, normal: Vector, depth: F64 }
 
-// Returns the speed of the hardest knock, which is 0 if there was none. Only the open bays still
-// have their carts.
-pub fn bounce_off_solids(edit fish: Body, open_bays: [Bay]) -> F64 {
+pub fn bounce_off_solids(edit fish: Body, open_bays: [Bay]) {
   claim fish.kilos == old fish.kilos
 
-  var hardest = 0.0
   for solid in solids {
-    if solid.bay is some(bay) and not open_bays.has(bay) { continue }
-    if (solid.area.nearest(fish.middle) - fish.middle).length() > fish.length() { continue }
-
+    if not solid.is_in_reach(fish, open_bays) { continue }
     for _ in 0..max_bounces {
-      contacts = contacts_with(solid.area, fish.outline())
-      deepest = contacts.max_by(contact => contact.depth) else break
-      hardest = max(hardest, bounce(edit fish, deepest))
+      contact = contact_with(solid.area, fish.outline()) else break
+      bounce(edit fish, contact)
     }
   }
-
-  hardest
 }
 
-fn bounce(edit fish: Body, contact: Contact) -> F64 {
+fn bounce(edit fish: Body, contact: Contact) {
   Contact { point, normal, depth } = contact
   closing_speed = max(-fish.velocity_at(point).dot(normal), 0.0)
   impulse = (1.0 + bounciness) * closing_speed / fish.mobility(point, normal)
   fish.apply_impulse(point, normal * impulse)
   fish.middle += normal * (depth + clearance)
-  closing_speed
 }
 
-// Returns the speed of the knock, which is 0 if there was none.
-pub fn bounce_apart(edit a: Body, edit b: Body) -> F64 {
+pub fn bounce_apart(edit a: Body, edit b: Body) {
   claim a.kilos == old a.kilos and b.kilos == old b.kilos
 
-  Contact { point, normal, depth } = contact_between(a, b) else return 0.0
+  Contact { point, normal, depth } = contact_between(a, b) else return
   closing_speed = max((b.velocity_at(point) - a.velocity_at(point)).dot(normal), 0.0)
   mobility = a.mobility(point, normal) + b.mobility(point, normal)
   impulse = normal * ((1.0 + bounciness) * closing_speed / mobility)
@@ -72,20 +70,19 @@ pub fn bounce_apart(edit a: Body, edit b: Body) -> F64 {
   separation = normal * ((depth + clearance) / 2.0)
   a.middle += separation
   b.middle -= separation
-  closing_speed
 }
 
 pub fn are_touching(a: Body, b: Body) -> Bool { contact_between(a, b) is not none }
 
-// There's a contact for each straight stretch of skin that's in the solid.
-fn contacts_with(solid: Rect, outline: [Vector]) -> List<Contact> {
+// The contact of the straight stretch of skin that's deepest in the solid.
+fn contact_with(solid: Rect, outline: [Vector]) -> Contact? {
   var contacts = List<Contact>()
   for index, from in outline {
     to = outline[(index + 1) % outline.size]
     if way_out(solid, from, to) is some(contact) { contacts.push(contact) }
   }
 
-  contacts
+  contacts.max_by(contact => contact.depth)
 }
 
 // The shortest move that takes a stretch of skin out of a solid: through one of the solid's sides,

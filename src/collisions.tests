@@ -16,6 +16,18 @@ fn energy(fish: Body) -> F64 {
   F64(fish.kilos) * (fish.velocity.length_squared() + swing * swing) / 2.0
 }
 
+// The slide that brought a fish to where it is.
+fn arrival(fish: Body) -> Move {
+  Move { from: fish.after_slide(0.0, -0.05), to: fish, cause: :slide }
+}
+
+// Returns the speed of the knock.
+fn knock_and_bounce(edit fish: Body, open_bays: [Bay]) -> F64 {
+  speed = knock_on_solids(arrival(fish), open_bays)
+  bounce_off_solids(edit fish, open_bays)
+  speed
+}
+
 test "a fish that hits the curb nose first comes back, and the knock has its speed" {
   var fish = Body {
     kilos: 200,
@@ -24,15 +36,16 @@ test "a fish that hits the curb nose first comes back, and the knock has its spe
     velocity: vec2(-20.0, 0.0),
   }
 
-  expect bounce_off_solids(edit fish, Bay.all) == 20.0
+  expect knock_and_bounce(edit fish, Bay.all) == 20.0
   expect 5.0 < fish.velocity.x <= 6.0 and fish.is_inside(dock.floor)
 }
 
 test "a fish in the open isn't disturbed" {
   start = Body { kilos: 200, middle: vec2(40.0, 20.0), velocity: vec2(9.0, 0.0) }
   var fish = copy start, neighbor = Body { kilos: 200, middle: vec2(40.0, 24.1) }
-  expect bounce_off_solids(edit fish, Bay.all) == 0.0
-    and bounce_apart(edit fish, edit neighbor) == 0.0
+  expect knock_and_bounce(edit fish, Bay.all) == 0.0
+    and knock_between(arrival(fish), arrival(neighbor)) == 0.0
+  bounce_apart(edit fish, edit neighbor)
   expect fish == start
 }
 
@@ -43,7 +56,7 @@ test "a tail that swings over the water, past the end of a curb, hits nothing" {
   )
 
   var fish = copy start
-  expect bounce_off_solids(edit fish, Bay.all) == 0.0 and fish == start
+  expect knock_and_bounce(edit fish, Bay.all) == 0.0 and fish == start
 }
 
 // Shoots a fish over thick glaze, from near a bay or else from the corner of the curbs.
@@ -62,7 +75,7 @@ fn check_slide(take fish: Body) {
   while not fish.is_at_rest() and not dock.is_past_edge(fish.middle) {
     before = energy(fish)
     fish.slide(2.6, 0.01)
-    _ = bounce_off_solids(edit fish, Bay.all)
+    bounce_off_solids(edit fish, Bay.all)
     expect energy(fish) <= before
     expect is_clear_of_solids(fish)
   }
@@ -93,7 +106,7 @@ test "the corner of a cart stops a flank, between two corners of the outline" {
 
   expect not fish.outline().any(corner => Bay.five.cart.has(corner))
   expect not is_clear_of_solids(fish)
-  expect 10.0 < bounce_off_solids(edit fish, Bay.all) <= 12.0
+  expect 10.0 < knock_and_bounce(edit fish, Bay.all) <= 12.0
   expect is_clear_of_solids(fish)
 }
 
@@ -104,7 +117,7 @@ test "a fish that's caught in three places at once is freed" {
     Body { kilos: 134, middle: vec2(57.816, 37.133), heading: 4.7459 },
   )
 
-  _ = bounce_off_solids(edit fish, Bay.all)
+  bounce_off_solids(edit fish, Bay.all)
   expect is_clear_of_solids(fish)
 }
 
@@ -112,7 +125,7 @@ test "a fish that's pressed deep into a cart is freed, and never through the car
   for x in 31..=47 {
     for heading in 0..360 by 10 {
       var fish = Body { kilos: 240, middle: vec2(F64(x), 36.0), heading: radians(heading) }
-      _ = bounce_off_solids(edit fish, Bay.all)
+      bounce_off_solids(edit fish, Bay.all)
       expect is_clear_of_solids(fish) and dock.floor.has(fish.middle)
     }
   }
@@ -156,9 +169,10 @@ test "two fish keep their momentum, lose energy and part" (
   start = Body { kilos, middle: vec2(0.0, 0.0), heading: radians(heading), velocity }
   var a = copy start
   var b = Body { kilos: other_kilos, middle: vec2(11.0, 0.0), heading: radians(other_heading) }
-  while bounce_apart(edit a, edit b) == 0.0 {
+  while b.is_at_rest() {
     a.slide(0.0, 0.01)
     expect a.middle.x < b.middle.x
+    bounce_apart(edit a, edit b)
   }
 
   expect (momentum(a) + momentum(b) - momentum(start)).length() < 1e-6
@@ -167,7 +181,7 @@ test "two fish keep their momentum, lose energy and part" (
   for _ in 0..500 {
     a.slide(14.0, 0.01)
     b.slide(14.0, 0.01)
-    _ = bounce_apart(edit a, edit b)
+    bounce_apart(edit a, edit b)
   }
 
   expect not are_touching(a, b)
@@ -185,7 +199,7 @@ test "two fish meet when their drawn skins do, and no sooner" (
   while a.middle.x < 11.2 and b.middle == vec2(0.0, 0.0) {
     a.slide(0.0, 0.01)
     gap = gap_between(a, b)
-    _ = bounce_apart(edit a, edit b)
+    bounce_apart(edit a, edit b)
     expect if b.middle == vec2(0.0, 0.0) { gap >= 0.0 } else { gap <= 0.05 }  // one step's travel
   }
 }
@@ -196,7 +210,7 @@ test "a cart knocks a fish only while its bay is open, and the curb behind one a
     (y, speed) = if bay is :four | :five { (36.5, 20.0) } else { (7.5, -20.0) }
     start = Body { kilos: 160, middle: vec2(bay.cart.center().x, y), velocity: vec2(0.0, speed) }
     var fish = copy start
-    knock = bounce_off_solids(edit fish, open_bays)
+    knock = knock_and_bounce(edit fish, open_bays)
     if bay is :four | :five and not open_bays.has(bay) {
       expect knock == 0.0 and fish == start
     } else {

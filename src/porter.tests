@@ -153,7 +153,7 @@ fn can_be_pushed_into_the_open(fish: Tuna) -> Bool {
       var moved = fish.body.after_push(push.point, push.direction, push.speed)
       while not moved.is_at_rest() and not dock.is_past_edge(moved.middle) {
         moved.slide(glaze.dry_friction, 0.01)
-        _ = collisions.bounce_off_solids(edit moved, dock.Bay.all)
+        collisions.bounce_off_solids(edit moved, dock.Bay.all)
       }
 
       if moved.is_inside(Rect(6.0, 7.0, 73.0, 37.0)) { return true }
@@ -190,7 +190,7 @@ test "a fish that's wedged against the curbs or a cart, or on the brink, can be 
   var fish = lying(x - back.x, y - back.y)
   fish.body.kilos = each(body.min_kilos, body.max_kilos)
   fish.body.heading = F64(each(0..12) * 30).to_radians()
-  _ = collisions.bounce_off_solids(edit fish.body, dock.Bay.all)
+  collisions.bounce_off_solids(edit fish.body, dock.Bay.all)
   fish.body.middle += back
   expect can_be_pushed_into_the_open(fish)
 }

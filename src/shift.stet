@@ -1,6 +1,6 @@
 // The morning's work: forty fish, the floor that they glaze, and the trucks that wait for them.
 import ./auction { catch_size }
-import ./collisions
+import ./collisions { Cause, Move }
 import ./dock { Bay, Vector }
 import ./glaze { Glaze, Trail, no_trail }
 import ./pay
@@ -366,7 +366,7 @@ pub fn Shift.step(edit self) {
   claim every bay: Bay { keeps_its_time(old self, self, bay) }
 
   // A fish's hardest knock on the curbs and carts is judged, wherever it happens.
-  claim after collisions.bounce_off_solids(_, _) returned speed { Tuna.take_knock(_, speed) called }
+  claim after collisions.knock_on_solids(_, _) returned speed { Tuna.take_knock(_, speed) called }
 
   // A fish glazes the floor that it uncovers, whether it slides, is knocked, sinks, is delivered or
   // is hauled off.
@@ -459,8 +459,11 @@ fn Shift.move_fish(edit self) {
   before = copy @lots
   open_bays = @open_bays()
   auction.bring_out_next(edit @lots, @call)
-  for lot, edit fish in @lots { slide(edit fish, @trails[lot], @glaze) }
-  bounce_off_each_other(edit @lots)
+  slide_all(edit @lots, @trails, @glaze, open_bays)
+  bounce_off_each_other(edit @lots, open_bays)
+
+  // The curbs come last, since one fish can press another into them.
+  bounce_off_curbs_and_carts(edit @lots, open_bays)
   for lot, edit fish in @lots {
     invariant every done in 0..lot {
       if @lots[done].status is :on_dock { not has_passed_the_edge(@lots[done]) }
@@ -468,11 +471,6 @@ fn Shift.move_fish(edit self) {
 
     invariant every other in @lots {
       if other.status is :sunk { has_passed_the_edge(other) }
-    }
-
-    // The curbs come last, since one fish can press another into them.
-    if fish.status is :on_dock {
-      fish.take_knock(collisions.bounce_off_solids(edit fish.body, open_bays))
     }
 
     fish.settle()
@@ -494,6 +492,16 @@ spec fn is_only_jostled(before: Tuna, after: Tuna) -> Bool {
     and after.status == before.status
     and (after.is_bruised or not before.is_bruised)
     and (before.status is :on_dock or identical(after, before))
+}
+
+fn slide_all(edit lots: [Tuna], trails: [Trail], floor: Glaze, open_bays: [Bay]) {
+  require trails.size == lots.size
+
+  claim every lot in 0..lots.size { is_only_jostled((old lots)[lot], lots[lot]) }
+
+  before = copy lots
+  for lot, edit fish in lots { slide(edit fish, trails[lot], floor) }
+  judge_knocks(before, edit lots, :slide, open_bays)
 }
 
 fn slide(edit fish: Tuna, trail: Trail, floor: Glaze) {
@@ -531,18 +539,56 @@ fn lay_trails(before: [Tuna], after: [Tuna], edit trails: [Trail], edit floor: G
   }
 }
 
-fn bounce_off_each_other(edit lots: [Tuna]) {
+fn bounce_off_each_other(edit lots: [Tuna], open_bays: [Bay]) {
   claim every lot in 0..lots.size { is_only_jostled((old lots)[lot], lots[lot]) }
 
   for second in 0..lots.size {
     if lots[second].status is not :on_dock { continue }
     for first in 0..second {
       if lots[first].status is not :on_dock { continue }
-      lots.edit_two(first, second, (a, b) => {
-        speed = collisions.bounce_apart(edit a.body, edit b.body)
-        a.take_knock(speed)
-        b.take_knock(speed)
+      if not collisions.are_touching(lots[first].body, lots[second].body) { continue }
+      before = copy lots
+      lots.edit_two(first, second, (a, b) => collisions.bounce_apart(edit a.body, edit b.body))
+      judge_knocks(before, edit lots, :bounce, open_bays)
+    }
+  }
+}
+
+fn bounce_off_curbs_and_carts(edit lots: [Tuna], open_bays: [Bay]) {
+  claim every lot in 0..lots.size { is_only_jostled((old lots)[lot], lots[lot]) }
+
+  before = copy lots
+  for edit fish in lots {
+    if fish.status is :on_dock { collisions.bounce_off_solids(edit fish.body, open_bays) }
+  }
+
+  judge_knocks(before, edit lots, :bounce, open_bays)
+}
+
+// Bruises the fish that were knocked hard on their way from where they were `before`. This has to
+// follow every move, since even a bounce off one thing can knock a fish into the next.
+fn judge_knocks(before: [Tuna], edit lots: [Tuna], cause: Cause, open_bays: [Bay]) {
+  require before.size == lots.size
+
+  claim every lot in 0..lots.size { is_only_jostled((old lots)[lot], lots[lot]) }
+
+  for lot in 0..lots.size {
+    if lots[lot].status is not :on_dock or lots[lot].body == before[lot].body { continue }
+    move = Move { from: before[lot].body, to: lots[lot].body, cause }
+    lots[lot].take_knock(collisions.knock_on_solids(move, open_bays))
+    for other in 0..lots.size {
+      if other == lot or lots[other].status is not :on_dock { continue }
+
+      // A pile has many knocks to trace, but most are between fish that are bruised already.
+      if lots[lot].is_bruised and lots[other].is_bruised { continue }
+      speed = collisions.knock_between(move, Move {
+        from: before[other].body,
+        to: lots[other].body,
+        cause,
       })
+
+      lots[lot].take_knock(speed)
+      lots[other].take_knock(speed)
     }
   }
 }

@@ -101,7 +101,7 @@ test "a fish that's knocked away by another leaves no holes in its trail" {
 fn stop_with_no_trail(take fish: Body, floor: Glaze) -> Body {
   while not fish.is_at_rest() and not dock.is_past_edge(fish.middle) {
     fish.slide(floor.friction_under(fish.middle), 0.01)
-    _ = collisions.bounce_off_solids(edit fish, Bay.all)
+    collisions.bounce_off_solids(edit fish, Bay.all)
   }
 
   fish
