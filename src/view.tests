@@ -331,6 +331,21 @@ test "each morning has three gaffs, however many the last one used" {
   }
 }
 
+test "the gaffs that are left show beside the pay and the call, at work and in a pause" {
+  var sitting = at_work()
+  expect sitting.line(1).starts_with("Pay 0      Call any   Gaffs 3 ")
+  sitting.press("g")
+  expect sitting.line(1).contains(" Gaffs 3 ")
+  for _ in 0..4 { players.sink_one(edit sitting.game) }
+  sitting.press("g")
+  expect sitting.line(1).contains(" Gaffs 2 ")
+  sitting.skip(5)
+  for (keys, left) in [("", 2), ("p", 2), ("\rg", 1), ("g", 0), ("g", 0), ("pt\r", 3)] {
+    sitting.press(keys)
+    expect sitting.line(1).contains(" Gaffs {left} ")
+  }
+}
+
 test "G uses no gaff if the harbor is empty, and does nothing in a pause" {
   var sitting = at_work()
   sitting.press("g")
