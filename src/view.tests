@@ -4,7 +4,7 @@ import ./players
 import ./dock
 
 // A game on a screen with no terminal.
-type Sitting { game: App, session: ui.Session }
+type Sitting { game: App, session: ui.Session, has_color: Bool = false }
 
 fn Sitting.new(seed: u64 = 1) -> Sitting {
   var sitting = Sitting { game: App.new(seed), session: ui.Session.new((80, 24)) }
@@ -14,7 +14,7 @@ fn Sitting.new(seed: u64 = 1) -> Sitting {
 
 fn Sitting.screen(edit self) -> Text {
   @session
-    .render((edit provider) => with ui.View = edit provider { show(edit @game, false) })
+    .render((edit provider) => with ui.View = edit provider { show(edit @game, @has_color) })
     .text()
 }
 
@@ -343,6 +343,41 @@ test "the gaffs that are left show beside the pay and the call, at work and in a
   for (keys, left) in [("", 2), ("p", 2), ("\rg", 1), ("g", 0), ("g", 0), ("pt\r", 3)] {
     sitting.press(keys)
     expect sitting.line(1).contains(" Gaffs {left} ")
+  }
+}
+
+type Deed = sink | gaff | call | pause_or_resume | next_morning
+
+test "whatever I do, the screen has the true number of gaffs, which hides nothing" (
+  deeds: [Deed; 12],
+  has_color: Bool,
+) {
+  var sitting = Sitting { ..at_work(), has_color }, brought_back = 0
+  for deed in deeds {
+    in_harbor = sitting.game.shift.tally().sunk
+    match deed {
+      :sink => if sitting.game.phase is :working { players.sink_one(edit sitting.game) }
+      :gaff => {
+        sitting.press("g")
+        brought_back += in_harbor - sitting.game.shift.tally().sunk
+      }
+      :call => sitting.press("c")
+      :pause_or_resume => sitting.press("p")
+      :next_morning => if sitting.game.phase is :paused {
+        sitting.press("t\r")
+        sitting.wait(1)
+        brought_back = 0
+      }
+    }
+
+    (screen, morning) = (sitting.screen(), sitting.game.shift)
+    call = morning.call.map(bay => "{bay.number}") else "any"
+    board = screen.lines()[1].words().list().join(" ")
+    expect board.contains("Pay {morning.pay()} Call {call} Gaffs {3 - brought_back} ")
+    expect screen.lines()[0].contains(" To go {morning.tally().to_go}")
+    for bay in morning.open_bays() {
+      expect screen.contains("No.{bay.number} {morning.truck(bay).clock().pad_start(5)}")
+    }
   }
 }
 
