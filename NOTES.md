@@ -25,6 +25,7 @@
 12. A gaff brings back just one fish, with its number and weight. It changes no other fish, no glaze
     and no clock.
 13. I never gaff more than three times in a morning, and nothing else takes a fish out of the harbor.
+14. The screen always shows the true number of gaffs left during work.
 
 ## Other rules
 - The player chooses a strength from 1 to 9.
@@ -97,6 +98,8 @@
 - Each cart shows its truck's time left, which stands out from 0:30 on. The main clock counts down to
   the next truck due. Clocks round up to a whole second.
 - The pay, the call, the tally and the number left behind always show during work.
+- "Gaffs 3", down to "Gaffs 0", shows beside the pay and the call, during work and in a pause. At 80
+  by 24, with or without color, it hides none of those, nor a cart's time.
 - The news names each truck that has left in the last two seconds, with its tip or how many fish it
   left behind. The latest news of a fish or of G follows that, if both fit in 80 columns.
 - The news of G names the fish's buyer and how many gaffs are left, or says why nothing was gaffed.

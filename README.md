@@ -46,9 +46,9 @@ costs a coin a kilo. A truck that leaves with all eight tips two coins for each 
 early. The final tally gives your best morning since you started the game.
 
 G gaffs the fish that fell in last, wherever you stand. That lifts its charge but bruises it, and it
-goes back to its old place in the hall, to come out like any other. You have three gaffs each morning.
-A fish whose truck has left can't be got back, so G passes over it. Take care with a buyer's last fish,
-since the truck leaves the moment that it falls in.
+goes back to its old place in the hall, to come out like any other. You have three gaffs each morning,
+and the number left shows beside the pay and the call. A fish whose truck has left can't be got back, so
+G passes over it. Take care with a buyer's last fish, since the truck leaves the moment that it falls in.
 
 ## What's proved
 The proofs are about the game's rules. That each key does its own job and nothing more, and that the
@@ -139,6 +139,7 @@ tested. So is turning the porter's place, aim and strength into a push.
   lines, the edge, each thickness of glaze and the fish are drawn where they're judged. All of a
   fish stands out from the concrete, the glaze and the gray shape. The clocks, the news of each
   truck, the briefing and the final tally show at 80 by 24. A pause leaves the carts' times in view.
+  The number of gaffs shown is the true one, at work and in a pause.
 - That no fish is set down in the way of a moving one, and which fish the pole goes to.
 - The catch of eight fish for each buyer, the drawing of the timetable and the keys.
 - Whole mornings: played carefully, with one catch on each of the 120 timetables, to show that all

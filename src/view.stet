@@ -95,7 +95,8 @@ fn draw_dock(edit frame: Frame, game: App, has_color: Bool) {
 // There's no row to spare at 80 by 24, so this goes over the street, north of the dock.
 fn draw_board(edit frame: Frame, morning: Shift) {
   call = morning.call.map(bay => "{bay.number}") else "any"
-  board = " Pay {morning.pay()}".pad_end(12) + "Call {call.pad_end(3)} "
+  board =
+    " Pay {morning.pay()}".pad_end(12) + "Call {call.pad_end(3)}   Gaffs {morning.gaffs_left} "
   frame.put((frame.columns - board.size) / 2, 0, board, strong)
 }
 

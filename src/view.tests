@@ -372,8 +372,8 @@ test "whatever I do, the screen has the true number of gaffs, which hides nothin
 
     (screen, morning) = (sitting.screen(), sitting.game.shift)
     call = morning.call.map(bay => "{bay.number}") else "any"
-    board = screen.lines()[1].words().list().join(" ")
-    expect board.contains("Pay {morning.pay()} Call {call} Gaffs {3 - brought_back} ")
+    board = screen.lines()[1].words().list()[..6].join(" ")
+    expect board == "Pay {morning.pay()} Call {call} Gaffs {3 - brought_back}"
     expect screen.lines()[0].contains(" To go {morning.tally().to_go}")
     for bay in morning.open_bays() {
       expect screen.contains("No.{bay.number} {morning.truck(bay).clock().pad_start(5)}")
