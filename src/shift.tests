@@ -3,6 +3,7 @@ import random { Rng }
 import vectors { vec2 }
 import ./body { Body }
 import ./knocks { Knock, Motion }
+import ./news { Event }
 import ./porter { Aim, Porter, Strength }
 
 const east: Vector = vec2(1.0, 0.0)
@@ -684,6 +685,22 @@ test "the gaff passes over a fish whose truck has left" {
   closed = morning.account(:five)
   expect morning.gaff() == :gaffed(:one, 2) and morning.account(:five) == closed
   expect morning.gaff() is :trucks_gone and morning.gaffs_left == 2 and morning.pay() == -160
+}
+
+test "the news says that the gaff passed over a truck's last fish, if it took an earlier one" {
+  (lots, of_gaff) = each(
+    ([0, 39], "Skipped a fish, gaffed buyer 1's! 2 gaffs left."),
+    ([39, 0], "Gaffed buyer 1's tuna! 2 gaffs left."),
+  )
+
+  var morning = with_seven_delivered(0)
+  morning.lots[0].body.kilos = 100
+  morning.lots[39].status = :waiting
+  for lot in lots { sink(edit morning, lot) }
+  expect morning.pay() == 860
+  recent = news.departures(Bay.all, morning) + [Event { kind: :gaff(morning.gaff()) }]
+  expect morning.pay() == 960
+  expect news.summary(recent, 80) == "Truck 5 leaves, with no tip.  {of_gaff}"
 }
 
 test "a truck leaves as its last fish falls in, so that one can't be gaffed" {
