@@ -703,6 +703,43 @@ test "the news says that the gaff passed over a truck's last fish, if it took an
   expect news.summary(recent, 80) == "Truck 5 leaves, with no tip.  {of_gaff}"
 }
 
+// A fish falls in during a step of its own, or during the same one as the next fish.
+data Fall { bay: Bay, is_with_next: Bool }
+
+test "in any harbor, the news says that a fish was skipped just if a later one was" (
+  falls: [Fall; 6],
+  has_left: [Bool; 5],
+) {
+  var morning = timed_shift(0), harbor = List<(Int, Int)>()  // each fish's step and lot
+  for index, fall in falls {
+    lot = 8 * Int(fall.bay) + index
+    morning.lots[lot] = lying(fall.bay, 80.0 + 12.0 * F64(index), 22.0)
+    harbor.push((morning.steps_done, lot))
+    if not fall.is_with_next { morning.step() }
+  }
+
+  morning.step()
+  for bay in Bay.all {
+    if has_left[Int(bay)] { morning.send_off(bay) }
+  }
+
+  harbor.sort()
+  for left in ["2 gaffs left.", "1 gaff left.", "0 gaffs left."] {
+    told = news.summary([Event { kind: :gaff(morning.gaff()) }], 80)
+    taken = harbor.find_where(((_, lot)) => morning.lots[lot].status is :waiting) else {
+      expect told == "No fish to gaff: its truck has left."
+      return
+    }
+
+    buyer = morning.lots[harbor.remove(taken).1].bay.number
+    if taken < harbor.size {
+      expect told == "Skipped a fish, gaffed buyer {buyer}'s! {left}"
+    } else {
+      expect told == "Gaffed buyer {buyer}'s tuna! {left}"
+    }
+  }
+}
+
 test "a truck leaves as its last fish falls in, so that one can't be gaffed" {
   var morning = with_seven_delivered(0)
   sink(edit morning, 39)
