@@ -1,11 +1,7 @@
 # Notes
 
 ## Open questions
-- Should G reach a fish whose truck has left? The ticket says that it takes the one that fell in last,
-  but that would change a departed buyer's fish and pay, against rule 7. The rule is kept: G passes
-  over such fish, and takes the last to fall in of those whose trucks are still here.
-- Should a truck wait while one of its fish could be gaffed? It still leaves as soon as all eight are
-  delivered or in the harbor, so a buyer's last fish to go can't be gaffed if it falls in.
+None.
 
 ## Rules that must always hold
 1. A delivery counts only when my whole fish is at rest in the bay with its number, and until
@@ -81,7 +77,9 @@
 - During work, G gaffs the fish that fell in last, of those whose trucks haven't left, wherever the
   porter stands. Of two that fell in during the same hundredth of a second, it takes the later in the
   auction's order. Outside work, G does nothing.
-- The fish is bruised, and goes back to its old place in the hall. It's to go again, and its charge is
+- G passes over a fish whose truck has left. A truck doesn't wait for a gaff, so a buyer's last fish
+  to go can't be gaffed if it falls in.
+- A gaffed fish is bruised, and goes back to its old place in the hall. It's to go again, and its charge is
   lifted. It comes out like any other, at rest, and faces east however it fell in. The call doesn't
   change.
 - Each morning has three gaffs, and unused ones don't carry over. With none left, or no fish to get
@@ -104,4 +102,6 @@
   left behind. The latest news of a fish or of G follows that, if both fit in 80 columns.
 - The news of G names the fish's buyer and how many gaffs are left, or says why nothing was gaffed.
   If there's neither a gaff nor a fish, it says that no gaff is left.
+- Whenever G passes over a later fish to take an earlier one, its news also says that it skipped a
+  fish, however many there were. That fits beside the news of one truck.
 - The final tally has a row for each buyer, the total pay and the best.

@@ -48,7 +48,8 @@ early. The final tally gives your best morning since you started the game.
 G gaffs the fish that fell in last, wherever you stand. That lifts its charge but bruises it, and it
 goes back to its old place in the hall, to come out like any other. You have three gaffs each morning,
 and the number left shows beside the pay and the call. A fish whose truck has left can't be got back, so
-G passes over it. Take care with a buyer's last fish, since the truck leaves the moment that it falls in.
+G passes over it, and the news says so. Take care with a buyer's last fish, since the truck leaves the
+moment that it falls in.
 
 ## What's proved
 The proofs are about the game's rules. That each key does its own job and nothing more, and that the
@@ -86,6 +87,8 @@ screen and the news show what happened, are only tested.
   changes no other fish, no glaze, no clock and not the call, and it never lowers the pay.
 - That fish is the last to fall in of those whose trucks haven't left. Of two that fell in during the
   same hundredth of a second, it's the later in the auction's order.
+- A gaff reports that it passed over a fish just if one that fell in later is still in the harbor.
+  Putting that in the news is only tested.
 - Each morning starts with three gaffs. Each fish that's brought back uses one, and nothing else uses
   one or gives one back.
 - The gaff fails only if none is left or there's no such fish, and then changes nothing but the news.

@@ -73,8 +73,15 @@ fn Event.headline(self) -> Text {
     :delivered(fish) => "Delivered! Buyer {fish.bay.number} hauls it aboard."
     :bruised(fish) => "Thud! Buyer {fish.bay.number}'s tuna is bruised."
     :sunk(fish) => "Splash! Buyer {fish.bay.number}'s tuna goes back to sea."
-    :gaff(:gaffed(bay, gaffs_left)) =>
-      "Gaffed buyer {bay.number}'s tuna! {gaffs_left.with_noun("gaff", "gaffs")} left."
+    :gaff(:gaffed(bay, gaffs_left, has_passed_over)) => {
+      taken = if has_passed_over {
+        "Skipped a fish, gaffed buyer {bay.number}'s!"
+      } else {
+        "Gaffed buyer {bay.number}'s tuna!"
+      }
+
+      "{taken} {gaffs_left.with_noun("gaff", "gaffs")} left."
+    }
     :gaff(:no_gaff_left) => "No gaff is left this morning."
     :gaff(:harbor_empty) => "There's no fish to gaff."
     :gaff(:trucks_gone) => "No fish to gaff: its truck has left."

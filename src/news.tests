@@ -66,9 +66,15 @@ test "however many trucks leave, the news fits in 80 columns" {
 test "any news of the gaff shows beside that of one truck or two" {
   trucks = Bay.all[..each(1, 2)].map(bay => departure(bay, tip: 1438))
   latest = Event {
-    kind: :gaff(each(:gaffed(:three, 2), :no_gaff_left, :harbor_empty, :trucks_gone)),
+    kind: :gaff(each(:gaffed(:three, 2, false), :no_gaff_left, :harbor_empty, :trucks_gone)),
   }
 
   line = summary(trucks + [latest], 80) else panic("there's news")
   expect line.size <= 80 and line.starts_with("Truck") and line.ends_with(latest.headline())
+}
+
+test "the news that G passed over a fish shows beside any news of one truck" {
+  truck = each(departure(:five), departure(:five, tip: 1438), departure(:five, left_behind: 8))
+  latest = Event { kind: :gaff(:gaffed(:one, each(0..=2), true)) }
+  expect summary([truck, latest], 80) == "{truck.headline()}  {latest.headline()}"
 }

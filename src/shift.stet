@@ -117,7 +117,7 @@ pub data Push { lot: Size, point: Vector, direction: Vector, speed: F64 }
 
 // What came of reaching for the gaff.
 pub type Gaffing =
-  | gaffed(bay: Bay, gaffs_left: Size)
+  | gaffed(bay: Bay, gaffs_left: Size, has_passed_over: Bool)
   | no_gaff_left
   | harbor_empty
   | trucks_gone  // of all the fish that are in the harbor
@@ -216,15 +216,21 @@ spec fn can_be_got_back(morning: Shift, fish: Tuna) -> Bool {
   fish.status is :sunk and not morning.truck(fish.bay).has_left
 }
 
+spec fn fell_in_after(morning: Shift, lot: Size, other: Size) -> Bool {
+  (time, other_time) = (morning.fell_at[lot], morning.fell_at[other])
+  time > other_time or (time == other_time and lot > other)
+}
+
 spec fn is_last_to_get_back(morning: Shift, lot: Size) -> Bool {
   lot < catch_size
     and can_be_got_back(morning, morning.lots[lot])
     and every other, fish in morning.lots {
-      if other != lot and can_be_got_back(morning, fish) {
-        (time, other_time) = (morning.fell_at[lot], morning.fell_at[other])
-        time > other_time or (time == other_time and lot > other)
-      }
+      if other != lot and can_be_got_back(morning, fish) { fell_in_after(morning, lot, other) }
     }
+}
+
+spec fn has_later_in_harbor(morning: Shift, lot: Size) -> Bool {
+  any other, fish in morning.lots { fish.status is :sunk and fell_in_after(morning, other, lot) }
 }
 
 pub fn Shift.gaff(edit self) -> Gaffing {
@@ -234,15 +240,17 @@ pub fn Shift.gaff(edit self) -> Gaffing {
     :harbor_empty => every fish in old @lots { fish.status is not :sunk }
     :trucks_gone => (old self).tally().sunk > 0
       and every fish in old @lots { not can_be_got_back(old self, fish) }
-    :gaffed(_, gaffs_left) => gaffs_left == @gaffs_left and @gaffs_left == old @gaffs_left - 1
+    :gaffed(_, gaffs_left, _) => gaffs_left == @gaffs_left and @gaffs_left == old @gaffs_left - 1
   }
 
-  claim result is :gaffed(_, _) or identical(self, old self)
+  claim result is :gaffed(_, _, _) or identical(self, old self)
 
-  // The last to fall in is in the hall, bruised and at rest, and no other fish changes.
-  claim if result is :gaffed(bay, _) {
+  // The last to fall in is in the hall, bruised and at rest, and no other fish changes. It says
+  // whether it passed over a later one.
+  claim if result is :gaffed(bay, _, has_passed_over) {
     any lot, fish in @lots {
       is_last_to_get_back(old self, lot)
+        and has_passed_over == has_later_in_harbor(old self, lot)
         and fish.bay == bay
         and fish.status is :waiting
         and fish.is_bruised
@@ -261,10 +269,15 @@ pub fn Shift.gaff(edit self) -> Gaffing {
   if @gaffs_left == 0 { return :no_gaff_left }
   if @tally().sunk == 0 { return :harbor_empty }
   lot = @next_to_gaff() else return :trucks_gone
+  has_passed_over = @in_harbor().any(other => (@fell_at[other], other) > (@fell_at[lot], lot))
   @lots[lot] = Tuna { ..auction.back_in_hall(@lots[lot]), is_bruised: true }
   @trails[lot] = no_trail  // The slide that took it over the edge has ended.
   @gaffs_left -= 1
-  :gaffed(@lots[lot].bay, @gaffs_left)
+  :gaffed(@lots[lot].bay, @gaffs_left, has_passed_over)
+}
+
+fn Shift.in_harbor(self) -> List<Int> {
+  List.filled_by(catch_size, lot => lot).filter(lot => @lots[lot].status is :sunk)
 }
 
 // A buyer's account is closed once their truck has left, so the gaff passes over their fish.
@@ -274,9 +287,8 @@ fn Shift.next_to_gaff(self) -> Size? {
     none => every fish in @lots { not can_be_got_back(self, fish) }
   }
 
-  List
-    .filled_by(catch_size, lot => lot)
-    .filter(lot => @lots[lot].status is :sunk and not @truck(@lots[lot].bay).has_left)
+  @in_harbor()
+    .filter(lot => not @truck(@lots[lot].bay).has_left)
     .max_by(lot => (@fell_at[lot], lot))
 }
 

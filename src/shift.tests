@@ -613,7 +613,7 @@ test "a gaffed fish is to go again, with its charge lifted, and earns half" {
   sink(edit morning, 0)
   expect morning.pay() == -161
   expect morning.tally() == Tally { delivered: 0, bruised: 0, sunk: 1, left_behind: 0, to_go: 39 }
-  expect morning.gaff() == :gaffed(:three, 2) and morning.pay() == 0
+  expect morning.gaff() == :gaffed(:three, 2, false) and morning.pay() == 0
   expect morning.tally() == Tally { delivered: 0, bruised: 1, sunk: 0, left_behind: 0, to_go: 40 }
   deliver(edit morning, 0)
   expect morning.pay() == 80
@@ -625,7 +625,7 @@ test "a fish can fall in and be gaffed again, and is still just one bruised fish
   _ = morning.gaff()
   sink(edit morning, 0)
   expect morning.pay() == -161 and morning.tally().sunk == 1 and morning.tally().bruised == 1
-  expect morning.gaff() == :gaffed(:three, 1)
+  expect morning.gaff() == :gaffed(:three, 1, false)
   expect morning.pay() == 0 and morning.tally().bruised == 1
 }
 
@@ -634,7 +634,7 @@ test "three gaffs bring back the last three to fall in, and a fourth changes not
   for lot in 0..4 { sink(edit morning, lot) }
   expect morning.pay() == -560
   for (gaffs_left, total) in [(2, -420), (1, -220), (0, -100)] {
-    expect morning.gaff() == :gaffed(:three, gaffs_left) and morning.pay() == total
+    expect morning.gaff() == :gaffed(:three, gaffs_left, false) and morning.pay() == total
   }
 
   before = copy morning
@@ -660,7 +660,7 @@ test "a gaffed fish waits for room and for the call, and then comes out first, b
   wait(edit morning, 3)
   expect morning.lots.filter_map(fish => fish.place()) == auction.marks
   _ = calls_after(edit morning, 4)
-  expect morning.gaff() == :gaffed(:two, 2) and morning.call == :four
+  expect morning.gaff() == :gaffed(:two, 2, false) and morning.call == :four
   expect clear_a_mark(edit morning).map(lot => morning.lots[lot].bay) == [:four]
   expect calls_after(edit morning, 2) == [:five, none]
   expect clear_a_mark(edit morning) == [0]
@@ -683,7 +683,7 @@ test "the gaff passes over a fish whose truck has left" {
   sink(edit morning, 0)
   sink(edit morning, 39)
   closed = morning.account(:five)
-  expect morning.gaff() == :gaffed(:one, 2) and morning.account(:five) == closed
+  expect morning.gaff() == :gaffed(:one, 2, true) and morning.account(:five) == closed
   expect morning.gaff() is :trucks_gone and morning.gaffs_left == 2 and morning.pay() == -160
 }
 
@@ -750,7 +750,7 @@ test "a truck leaves as its last fish falls in, so that one can't be gaffed" {
 test "a fish that's gaffed in its truck's last hundredth is left behind, with no charge" {
   var morning = timed_shift(23_998)
   sink(edit morning, 39)
-  expect morning.gaff() == :gaffed(:five, 2)
+  expect morning.gaff() == :gaffed(:five, 2, false)
   morning.step()
   expect morning.account(:five)
     == Account { delivered: 0, bruised: 1, sunk: 0, left_behind: 8, tip: 0, pay: 0 }
@@ -761,7 +761,7 @@ test "a gaffed fish that's knocked as it comes out is sped by its old trail" {
   morning.lots[0] = lying(:one, 16.0, 13.0)
   morning.lots[1] = lying(:one, 50.0, 25.0)  // This one keeps the truck here.
   shove(edit morning, 0, east, 80.0)
-  expect morning.gaff() == :gaffed(:one, 2)
+  expect morning.gaff() == :gaffed(:one, 2, false)
   morning.step()
   morning.lots[0].body.velocity = east * 15.0
   expected = stop_with_no_trail(morning.lots[0].body, morning.glaze)
