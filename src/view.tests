@@ -46,6 +46,14 @@ fn Sitting.tap(edit self, keys: Str) {
   }
 }
 
+// This lets go in the middle of a run.
+fn Sitting.hold(edit self, key: Str) {
+  for _ in 0..4 {
+    @press(key)
+    @wait(1)
+  }
+}
+
 // Unlike `wait`, this draws no screens, so it can cover minutes.
 fn Sitting.skip(edit self, seconds: Int, beats: Int = 0) {
   players.wait(edit @game, seconds * 25 + beats)
@@ -168,6 +176,20 @@ test "a tap just after a pause, or a spell in a small window, is one pace" {
   sitting.press("d")
   sitting.wait(25)
   expect sitting.game.porter.position == vec2(8.0 + F64(taps + 1), 22.0)
+}
+
+test "a pause, or a spell in a small window, ends a run" {
+  var sitting = at_work()
+  sitting.hold("d")
+  stopped_at = copy sitting.game.porter.position
+  is_paused = each(true, false)
+  if is_paused { sitting.press("p") } else { sitting.session.resize((60, 20)) }
+  sitting.wait(25)
+  if is_paused { sitting.press("\r") } else { sitting.session.resize((80, 24)) }
+  sitting.wait(25)
+  expect sitting.game.porter.position == stopped_at
+  sitting.tap("d")
+  expect sitting.game.porter.position == stopped_at + vec2(1.0, 0.0)
 }
 
 test "Space shoves the fish, as hard as the last digit says" {
