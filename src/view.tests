@@ -192,6 +192,52 @@ test "a pause, or a spell in a small window, ends a run" {
   expect sitting.game.porter.position == stopped_at + vec2(1.0, 0.0)
 }
 
+// A suspended program, as after Ctrl-Z, sees only that its clock has jumped.
+type Wait = pause | small_window | suspended
+type Count = Int where 0 <= it <= 6
+type Milliseconds = Int where 0 <= it <= 150
+
+test "however the game has waited, I stand still until I press a direction, which is one pace" (
+  wait: Wait,
+  direction: Direction,
+  presses: Count,
+  gap: Milliseconds,
+  length: Milliseconds,
+) {
+  var sitting = at_work()
+  players.go_to(edit sitting.game, vec2(40.0, 22.0))
+  key = ["w", "s", "a", "d"][Int(direction)]
+  for _ in 0..presses {
+    sitting.press(key)
+    sitting.wait_ms(gap)
+  }
+
+  stopped_at = copy sitting.game.porter.position
+  if wait is :suspended {
+    sitting.session.advance(300ms + Duration.from_ms(length))
+  } else {
+    if wait is :pause { sitting.press("p") } else { sitting.session.resize((60, 20)) }
+    sitting.press(each("", key))  // It may still be held.
+    sitting.wait_ms(length)
+    if wait is :pause { sitting.press("p") } else { sitting.session.resize((80, 24)) }
+  }
+
+  _ = sitting.screen()
+  sitting.wait(each(0, 5))
+  expect sitting.game.porter.position == stopped_at
+  sitting.tap(key)
+  expect sitting.game.porter.position == dock.quay.nearest(stopped_at + direction.pace)
+}
+
+test "a run goes on while the window changes size, if it stays large enough" {
+  var sitting = at_work()
+  sitting.hold("d")
+  let_go_at = copy sitting.game.porter.position
+  sitting.session.resize((100, 30))
+  sitting.wait(5)
+  expect sitting.game.porter.position == let_go_at + vec2(2.0, 0.0)
+}
+
 test "Space shoves the fish, as hard as the last digit says" {
   var gentle = at_work(), hard = at_work()
   gentle.press("1 ")
