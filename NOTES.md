@@ -22,6 +22,7 @@ None.
     and no clock.
 13. I never gaff more than three times in a morning, and nothing else takes a fish out of the harbor.
 14. The screen always shows the true number of gaffs left during work.
+15. After the game has waited, I don't move until I press a direction.
 
 ## Other rules
 - The player chooses a strength from 1 to 9.
@@ -30,8 +31,9 @@ None.
   pole strikes it again.
 - The gray shape doesn't allow for curbs, carts or other fish.
 - A run starts only at the third quick press in a row of one direction, and until then each press
-  is exactly one pace. Another direction, or a longer gap, starts the count afresh. So does a
-  pause, or a window that's too small.
+  is exactly one pace. Another direction, or a longer gap, starts the count afresh.
+- A pause, or a window that's too small, ends a run and starts that count afresh. So does being
+  suspended or held up for a quarter of a second, as by Ctrl-Z.
 - The whole fish stands out from dry concrete, from every thickness of glaze and from the gray
   shape, and a bruised one looks bruised.
 - The briefing shows whole at 80 by 24. It says that a fish fits a bay only lengthwise, and that

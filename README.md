@@ -22,7 +22,8 @@ NO_COLOR set, it draws in plain characters.
 
 One or two taps are a pace each. A terminal can't tell taps from a held key, so three very quick
 taps of one direction, each within about a seventh of a second of the last, are taken for a held key
-and start a run.
+and start a run. A pause, a window that's too small or Ctrl-Z ends a run, so you then stand still until
+you press a direction.
 
 Esc with another key just after it is read as Alt with that key, and may not pause. Use P instead.
 
@@ -130,6 +131,8 @@ tested. So is turning the porter's place, aim and strength into a push.
 - If no direction has been pressed for four beats of play (0.16 seconds), neither of the next two
   presses moves the porter more than a pace, however they're timed. That each does take its pace,
   when a run starts and stops, and taps just after a pause, are only tested.
+- A pause ends a run where the porter stands, and then neither going back to work nor any time that
+  goes by moves them. That a window that's too small, or Ctrl-Z, does the same is only tested.
 
 ## What's only tested
 - Collisions. No part of a fish's skin is left in a curb or a cart, and a fish that's

@@ -65,15 +65,21 @@ pub fn App.new(seed: u64) -> App { App { shift: Shift.new(seed), porter: Porter.
 
 // Starts or resumes work. After a shift has finished, this starts the next morning's.
 pub fn App.start_work(edit self) {
-  claim if old @phase is :finished { @shift.gaffs_left == 3 }
+  claim if old @phase is :finished {
+    @shift.gaffs_left == 3
+  } else {
+    identical(@porter, old @porter)
+  }
 
   if @phase is :finished { self = App { ..App.new(@seed +% 1), best_pay: @best_pay } }
   @phase = :working
 }
 
 pub fn App.pause(edit self) {
+  claim @porter.is_halted() and @porter.position == old @porter.position
+
   if @phase is :working { @phase = :paused }
-  @porter.forget_presses()
+  @porter.halt()
 }
 
 pub fn App.send_trucks_off(edit self) {
@@ -94,6 +100,11 @@ fn App.finish(edit self) {
 
 pub fn App.beat(edit self) {
   claim if old @phase is not :working { identical(self, old self) }
+
+  // However much time goes by, a porter who has halted stays put.
+  claim if (old @porter).is_halted() {
+    @porter.is_halted() and @porter.position == old @porter.position
+  }
 
   // The morning ends by itself just when every truck has left.
   claim if old @phase is :working {

@@ -63,8 +63,10 @@ pub fn Porter.steer(edit self, direction: Direction) {
   if not @is_running { @take_pace() }
 }
 
-// No beats go by while the game waits, but that's still a gap between presses.
-pub fn Porter.forget_presses(edit self) { @presses_in_a_row = 0 }
+// No beats go by while the game waits, but that still ends a run, and any presses toward one.
+pub fn Porter.halt(edit self) { (@is_running, @presses_in_a_row) = (false, 0) }
+
+pub spec fn Porter.is_halted(self) -> Bool { not @is_running and @presses_in_a_row == 0 }
 
 pub fn Porter.beat(edit self) {
   @beats_since_key += 1

@@ -20,10 +20,10 @@ pub type Shift {
   pub readonly glaze: Glaze,
   pub readonly call: Bay? = none,  // none is "any"
   pub readonly gaffs_left: Size = gaffs_per_morning,
+  pub readonly steps_done: Size = 0,
   trucks: [Truck; 5],   // by bay
   trails: List<Trail>,  // by lot, of the slide that's under way
   fell_at: List<Size>,  // by lot, the step in which it last fell in
-  steps_done: Size = 0,
 }
   claim @lots.size == catch_size and @trails.size == catch_size and @fell_at.size == catch_size
   claim every step in @fell_at { step <= @steps_done }

@@ -15,6 +15,9 @@ const min_rows = 24
 // The clock turns red with this many seconds left.
 const hurry_seconds = 60
 
+// If this long goes by with no beat, the game has been kept waiting, as it is by Ctrl-Z.
+const stall_time = 250ms
+
 const key_help = "arrows run · space push · tab aim · 1-9 strength · c call · p pause or quit"
 
 const muted = Style { dim: true }
@@ -41,7 +44,7 @@ pub fn show(edit game: App, has_color: Bool) {
 // There's no beat here, so the game waits.
 fn ask_for_room(edit game: App) {
   ui.text("Enlarge the window to {min_columns} columns and {min_rows} rows, or press q to quit.")
-  if ui.after("waiting", app.beat_time) { game.porter.forget_presses() }
+  game.porter.halt()  // This is safe to repeat, and a timer would miss a very short wait.
   if dialogs.is_any_pressed("qQ") { ui.quit() }
 }
 
@@ -64,6 +67,8 @@ fn show_game(edit game: App, has_color: Bool) {
 }
 
 fn play(edit game: App) {
+  // Each beat starts this timer afresh, by changing its name.
+  if ui.after("stall {game.shift.steps_done}", stall_time) { game.porter.halt() }
   if ui.every("beat", app.beat_time) { game.beat() }
   if ui.is_pressed(:char(' ')) { game.push() }
   if ui.is_pressed(:tab) { game.porter.switch_aim() }

@@ -184,6 +184,7 @@ test "a pause, or a spell in a small window, ends a run" {
   stopped_at = copy sitting.game.porter.position
   is_paused = each(true, false)
   if is_paused { sitting.press("p") } else { sitting.session.resize((60, 20)) }
+  expect sitting.screen().contains(if is_paused { "Paused" } else { "Enlarge" })
   sitting.wait(25)
   if is_paused { sitting.press("\r") } else { sitting.session.resize((80, 24)) }
   sitting.wait(25)
