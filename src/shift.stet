@@ -485,6 +485,10 @@ fn Shift.move_fish(edit self) {
       if other.status is :sunk { has_passed_the_edge(other) }
     }
 
+    invariant every other in @lots {
+      if other.status is :delivered { rests_in_its_bay(other) }
+    }
+
     fish.settle()
   }
 
