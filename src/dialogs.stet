@@ -126,3 +126,16 @@ test "only forty unbruised deliveries are flawless" {
   expect not verdict(Tally { ..perfect, bruised: 1 }).starts_with("Flawless")
   expect not verdict(Tally { ..perfect, delivered: 39, sunk: 1 }).starts_with("Flawless")
 }
+
+test "the verdict goes by how many fish were delivered, and how many went into the harbor" {
+  (delivered, bruised, words) = each(
+    (40, 1, "Every cart is full, if a little tender."),
+    (30, 0, "A good morning's work."),
+    (29, 0, "There'll be gaps on the menu tonight."),
+    (20, 0, "There'll be gaps on the menu tonight."),
+    (19, 0, "The seals hope you're on again tomorrow."),
+  )
+
+  expect verdict(Tally { delivered, bruised, sunk: 40 - delivered, left_behind: 0, to_go: 0 })
+    == words
+}

@@ -19,6 +19,18 @@ test "q quits, and the terminal is put back" {
   expect Stdout.out.contains("Delivered")
 }
 
+test "one q quits from the briefing or the final tally, as a success" {
+  run_as_written()
+  if each(false, true) { Stdin.after(1s, "\rpt") }
+  Stdin.after(2s, "q")
+  expect main() == 0
+}
+
+test "it takes no operands" {
+  Env.arguments = ["x"]
+  expect main() == 2 and Log.lines.any(line => line.contains("doesn't take any operands"))
+}
+
 test "Ctrl-C isn't a success" {
   run_as_written()
   Stdin.after(1s, "\x03")

@@ -1,7 +1,7 @@
 import vectors { vec2 }
 import ./pay
 import ./players
-import ./dock
+import ./dock { Vector }
 
 // A game on a screen with no terminal.
 type Sitting { game: App, session: ui.Session, has_color: Bool = false }
@@ -12,11 +12,11 @@ fn Sitting.new(seed: u64 = 1) -> Sitting {
   sitting
 }
 
-fn Sitting.screen(edit self) -> Text {
-  @session
-    .render((edit provider) => with ui.View = edit provider { show(edit @game, @has_color) })
-    .text()
+fn Sitting.frame(edit self) -> Frame {
+  @session.render((edit provider) => with ui.View = edit provider { show(edit @game, @has_color) })
 }
+
+fn Sitting.screen(edit self) -> Text { @frame().text() }
 
 fn Sitting.press(edit self, keys: Str) {
   @session.send_keys(keys)
@@ -60,6 +60,10 @@ fn Sitting.skip(edit self, seconds: Int, beats: Int = 0) {
 }
 
 fn Sitting.line(edit self, row: Size) -> Text { "{@screen().lines()[row].trim()}" }
+
+fn Sitting.stance(self) -> (Vector, Int, porter.Aim) {
+  (@game.porter.position, @game.porter.strength, @game.porter.aim)
+}
 
 // The lines that have text in the dialog's box, with one space between words.
 fn Sitting.dialog(edit self) -> List<Text> {
@@ -247,6 +251,41 @@ test "Space shoves the fish, as hard as the last digit says" {
   expect hard.game.shift.lots[1].body.spin == 0.0
 }
 
+test "the pole reaches ten paces, and from any farther Space moves nothing" {
+  var sitting = at_work()
+  sitting.tap("aa")
+  expect sitting.line(22).ends_with("83 kg for bay 4")
+  sitting.tap("a")
+  expect sitting.line(22).ends_with("No fish at the end of your pole.")
+  held = copy sitting.game.shift.lots
+  sitting.tap(" ")
+  expect sitting.game.shift.lots == held
+}
+
+test "the line under the dock says that a fish is moving, until it stops" {
+  var sitting = at_work()
+  sitting.press("1 ")
+  sitting.wait(1)
+  expect sitting.line(22).ends_with("83 kg for bay 4, moving")
+  sitting.wait(25)
+  expect sitting.line(22).ends_with("83 kg for bay 4")
+}
+
+test "a shove that delivers one morning's fish leaves another's not all the way in" {
+  seed: u64 = each(12, 7)
+  var sitting = at_work(seed)
+  sitting.tap("s".repeat(8))
+  sitting.press("7 ")
+  sitting.wait(75)
+  sitting.tap("d".repeat(20))
+  if seed == 12 {
+    expect sitting.line(22).ends_with("140 kg for bay 5, not all the way in")
+    expect sitting.line(0).contains(" Delivered 0 ")
+  } else {
+    expect sitting.line(0).contains(" Delivered 1 ") and sitting.line(1).starts_with("Pay 108 ")
+  }
+}
+
 test "after Tab, Space spins the fish" {
   var sitting = at_work()
   sitting.press("w\t ")
@@ -282,6 +321,23 @@ test "a splash is announced and tallied, and then the keys are shown again" {
   expect sitting.line(1).contains("Pay -83 ")
   sitting.wait(50)
   expect sitting.screen().contains("arrows run") and sitting.screen().contains("To go 39")
+}
+
+test "a splash leaves a ring for 14 beats, and its news stays longer" {
+  var sitting = at_work()
+  sitting.tap("wwww")
+  sitting.press("9 ")
+  while not sitting.line(23).starts_with("Splash!") {
+    expect not sitting.screen().contains("*") and sitting.game.phase is :working
+    sitting.wait(1)
+  }
+
+  for _ in 0..14 {
+    expect sitting.screen().contains("*")
+    sitting.wait(1)
+  }
+
+  expect not sitting.screen().contains("*") and sitting.line(23).starts_with("Splash!")
 }
 
 test "a full truck's tip is news for two seconds, beside the delivery that filled it" {
@@ -342,6 +398,22 @@ test "a pause holds the clock and a moving fish" {
   sitting.press(each("\r", "p"))
   sitting.wait(1)
   expect sitting.game.shift.lots[1].body.middle.x > held.lots[1].body.middle.x
+}
+
+test "Esc pauses and resumes, and neither a pause nor the last morning changes my stance" {
+  var sitting = at_work()
+  start = (vec2(8.0, 22.0), 5, porter.Aim.middle)
+  sitting.session.send_event(:key(:escape, :plain))
+  sitting.press("9\td")
+  expect sitting.game.phase is :paused
+  sitting.session.send_event(:key(:escape, :plain))
+  sitting.wait(1)
+  expect sitting.game.phase is :working and sitting.stance() == start
+
+  sitting.press("9\td")
+  expect sitting.stance() == (vec2(9.0, 22.0), 9, :tail)
+  sitting.press("pt\r")
+  expect sitting.game.phase is :working and sitting.stance() == start
 }
 
 test "C calls each buyer in turn, and then any" {
@@ -503,6 +575,14 @@ test "a second q quits" {
   expect sitting.session.has_quit()
 }
 
+test "one q quits from the briefing and from the final tally" {
+  var sitting = Sitting.new()
+  sitting.press(each("", "\rpt"))
+  expect not sitting.session.has_quit()
+  sitting.press(each("q", "Q"))
+  expect sitting.session.has_quit()
+}
+
 test "the trucks can be sent off early, and the next morning starts afresh" {
   var sitting = at_work()
   sitting.press("wawdwawd9 ")
@@ -605,6 +685,21 @@ test "the main clock counts down to each truck in turn, and the last leaves afte
   sitting.wait(1)
   expect sitting.line(0) == "Trucks all gone  {nothing_done}  Left behind 40  To go 0"
   expect sitting.screen().contains("The trucks have left")
+}
+
+test "the main clock's time is red for its truck's last minute" {
+  var sitting = Sitting { ..at_work(), has_color: true }
+  for (beats, truck, time, color) in [
+    (4498, 2, "1:01", tui.Color.usual),
+    (1, 2, "1:00", :red),
+    (1499, 2, "0:01", :red),
+    (1, 5, "2:00", :usual),
+  ] {
+    sitting.skip(0, beats)
+    expect sitting.line(0).starts_with("Truck {truck} in {time} ")
+    expect sitting.frame().runs()[0].first_where(run => run.text.contains(time))?.style.color
+      == color
+  }
 }
 
 test "a fish is in the wrong bay only while that bay is there" {
