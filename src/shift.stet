@@ -1,4 +1,6 @@
 // The morning's work: forty fish, the floor that they glaze, and the trucks that wait for them.
+part shift_laws
+
 import ./auction { catch_size }
 import ./collisions { Cause, Move }
 import ./dock { Bay, Vector }
@@ -63,42 +65,6 @@ pub type Shift {
     every bay: Bay { stays_gone(old self, self, bay) }
   }
 
-// Once a truck has left, nothing happens to it or to any of its buyer's fish.
-pub spec fn stays_gone(before: Shift, after: Shift, bay: Bay) -> Bool {
-  if before.truck(bay).has_left {
-    after.truck(bay) == before.truck(bay) and every lot, fish in before.lots {
-      if fish.bay == bay { identical(after.lots[lot], fish) }
-    }
-  }
-}
-
-// No fish changes its number or its weight, loses a bruise or goes from the dock back into the
-// hall, and one that's delivered or left behind stays as it is.
-pub spec fn is_fair_change(before: [Tuna], after: [Tuna]) -> Bool {
-  after.size == before.size and every lot in 0..before.size {
-    after[lot].bay == before[lot].bay
-      and after[lot].body.kilos == before[lot].body.kilos
-      and (after[lot].status is not :waiting or before[lot].status is :waiting | :sunk)
-      and (after[lot].is_bruised or not before[lot].is_bruised)
-      and if before[lot].status is :delivered | :left_behind { identical(after[lot], before[lot]) }
-  }
-}
-
-// Each fish in the harbor stays as it is, and no gaff is used or given back.
-pub spec fn gaffs_nothing(before: Shift, after: Shift) -> Bool {
-  after.gaffs_left == before.gaffs_left and every lot, fish in before.lots {
-    if fish.status is :sunk { identical(after.lots[lot], fish) }
-  }
-}
-
-// Fish that have just fallen in share a time later than any before, and the rest keep theirs.
-spec fn times_each_fall(before: Shift, after: Shift) -> Bool {
-  every lot, fish in after.lots {
-    has_just_fallen = fish.status is :sunk and before.lots[lot].status is not :sunk
-    after.fell_at[lot] == if has_just_fallen { before.steps_done + 1 } else { before.fell_at[lot] }
-  }
-}
-
 // A bruised fish is also under one of the other four headings.
 pub data Tally { delivered: Size, bruised: Size, sunk: Size, left_behind: Size, to_go: Size }
 
@@ -154,17 +120,6 @@ pub fn Shift.tally(self) -> Tally {
   }
 }
 
-// Every change to a shift is a fair one, so nothing is ever taken off the tally, except that a gaff
-// takes a fish out of the harbor.
-pub proof fn tally_never_drops(before: Shift, after: Shift) {
-  require is_fair_change(before.lots, after.lots)
-
-  claim after.tally().delivered >= before.tally().delivered
-  claim after.tally().bruised >= before.tally().bruised
-  claim if gaffs_nothing(before, after) { after.tally().sunk >= before.tally().sunk }
-  claim after.tally().left_behind >= before.tally().left_behind
-}
-
 pub fn Shift.account(self, bay: Bay) -> Account {
   claim result.tip == pay.tip_by_the_rules(self, bay)
   claim result.pay
@@ -183,13 +138,6 @@ pub fn Shift.account(self, bay: Bay) -> Account {
     tip,
     pay: tip + @lots.sum(fish => if fish.bay == bay { pay.for_fish(fish) } else { 0 }),
   }
-}
-
-// Every change to a shift meets these conditions, so an account is closed once its truck has left.
-pub proof fn account_stays_closed(before: Shift, after: Shift, bay: Bay) {
-  require is_fair_change(before.lots, after.lots), stays_gone(before, after, bay)
-
-  claim if before.truck(bay).has_left { after.account(bay) == before.account(bay) }
 }
 
 pub fn Shift.pay(self) -> Int {
@@ -211,27 +159,6 @@ pub fn Shift.next_due(self) -> Bay? { @open_bays().min_by(bay => @truck(bay).ste
 pub fn Shift.is_over(self) -> Bool { @trucks.all(truck => truck.has_left) }
 
 pub fn Shift.call_next(edit self) { @call = auction.next_call(@lots, @call) }
-
-spec fn can_be_got_back(morning: Shift, fish: Tuna) -> Bool {
-  fish.status is :sunk and not morning.truck(fish.bay).has_left
-}
-
-spec fn fell_in_after(morning: Shift, lot: Size, other: Size) -> Bool {
-  (time, other_time) = (morning.fell_at[lot], morning.fell_at[other])
-  time > other_time or (time == other_time and lot > other)
-}
-
-spec fn is_last_to_get_back(morning: Shift, lot: Size) -> Bool {
-  lot < catch_size
-    and can_be_got_back(morning, morning.lots[lot])
-    and every other, fish in morning.lots {
-      if other != lot and can_be_got_back(morning, fish) { fell_in_after(morning, lot, other) }
-    }
-}
-
-spec fn has_later_in_harbor(morning: Shift, lot: Size) -> Bool {
-  any other, fish in morning.lots { fish.status is :sunk and fell_in_after(morning, other, lot) }
-}
 
 pub fn Shift.gaff(edit self) -> Gaffing {
   // It works whenever there's a gaff left and a fish to get back, and otherwise says why not.
@@ -312,60 +239,6 @@ pub fn Shift.push(edit self, push: Push) {
 
   // A push that catches the fish starts a new slide.
   if @lots[push.lot].body != before { @trails[push.lot] = no_trail }
-}
-
-// No fish is left behind from the dock if it's at rest in its own bay, or has fallen in.
-spec fn counts_arrival(before: Tuna, after: Tuna) -> Bool {
-  if before.status is :on_dock {
-    if rests_in_its_bay(after) {
-      after.status is :delivered
-    } else {
-      (after.status is :sunk) == has_passed_the_edge(after)
-    }
-  }
-}
-
-spec fn keeps_its_time(before: Shift, after: Shift, bay: Bay) -> Bool {
-  truck = after.truck(bay)
-  is_done = every fish in after.lots { fish.bay != bay or fish.status is :delivered | :sunk }
-  if not before.truck(bay).has_left {
-    truck.steps_left == before.truck(bay).steps_left - 1
-      and truck.has_left == (truck.steps_left == 0 or is_done)
-  }
-}
-
-// Each fish stays where it is, or is lifted off the floor and leaves a coat of glaze.
-spec fn only_hauls_off(before: Shift, after: Shift) -> Bool {
-  glaze.is_nowhere_thinner(after.glaze, before.glaze) and every lot, fish in after.lots {
-    identical(fish, before.lots[lot])
-      or (fish.place() is none
-        and has_laid_trail(before.lots[lot], fish, before.glaze, after.glaze))
-  }
-}
-
-proof fn hauls_add_up(first: Shift, second: Shift, third: Shift) {
-  require only_hauls_off(first, second), only_hauls_off(second, third)
-
-  claim only_hauls_off(first, third)
-}
-
-// A fish can move and be hauled off in the same step.
-proof fn trails_join_up(first: Shift, moved: Shift, hauled: Shift) {
-  require every lot, fish in moved.lots {
-    has_laid_trail(first.lots[lot], fish, first.glaze, moved.glaze)
-  }
-
-  require glaze.is_nowhere_thinner(moved.glaze, first.glaze), only_hauls_off(moved, hauled)
-
-  claim every lot, fish in hauled.lots {
-    has_laid_trail(first.lots[lot], fish, first.glaze, hauled.glaze)
-  } by {
-    if first.lots[lot].place() is some(from)
-        and moved.lots[lot].place() is some(to)
-        and fish.place() is none {
-      glaze.move_and_lift_glaze_all(first.glaze, moved.glaze, hauled.glaze, from, to)
-    }
-  }
 }
 
 // The fish move first, so one that arrives in a truck's last step counts.
@@ -501,15 +374,6 @@ fn Shift.move_fish(edit self) {
   if @call is some(bay) and not auction.has_fish_in_hall(@lots, bay) { @call = none }
 }
 
-// All that the physics may do is move and bruise a fish that's on the dock.
-spec fn is_only_jostled(before: Tuna, after: Tuna) -> Bool {
-  after.bay == before.bay
-    and after.body.kilos == before.body.kilos
-    and after.status == before.status
-    and (after.is_bruised or not before.is_bruised)
-    and (before.status is :on_dock or identical(after, before))
-}
-
 fn slide_all(edit lots: [Tuna], trails: [Trail], floor: Glaze, open_bays: [Bay]) {
   require trails.size == lots.size
 
@@ -531,12 +395,6 @@ fn slide(edit fish: Tuna, trail: Trail, floor: Glaze) {
 
   if fish.status is not :on_dock or fish.body.is_at_rest() { return }
   fish.body.slide(floor.friction_under(fish.body.middle, without: trail), step_seconds)
-}
-
-spec fn has_laid_trail(before: Tuna, after: Tuna, old_floor: Glaze, floor: Glaze) -> Bool {
-  if before.place() is some(start) and after.place() != start {
-    glaze.is_glazed_behind(floor, old_floor, start, after.place())
-  }
 }
 
 fn lay_trails(before: [Tuna], after: [Tuna], edit trails: [Trail], edit floor: Glaze) {
