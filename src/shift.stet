@@ -1,5 +1,5 @@
 // The morning's work: forty fish, the floor that they glaze, and the trucks that wait for them.
-part shift_laws
+part accounts, shift_laws
 
 import ./auction { catch_size }
 import ./collisions { Cause, Move }
@@ -65,19 +65,6 @@ pub type Shift {
     every bay: Bay { stays_gone(old self, self, bay) }
   }
 
-// A bruised fish is also under one of the other four headings.
-pub data Tally { delivered: Size, bruised: Size, sunk: Size, left_behind: Size, to_go: Size }
-
-// How one buyer's fish have fared. `pay` includes the tip.
-pub data Account {
-  delivered: Size,
-  bruised: Size,
-  sunk: Size,
-  left_behind: Size,
-  tip: Int,
-  pay: Int,
-}
-
 // The pole meets the fish of `lot` at `point`, moving along the unit vector `direction`.
 pub data Push { lot: Size, point: Vector, direction: Vector, speed: F64 }
 
@@ -98,55 +85,6 @@ pub fn Shift.new(seed: u64) -> Shift {
     trails: List.filled(catch_size, no_trail),
     fell_at: List.filled(catch_size, 0),
   }
-}
-
-pub fn Shift.tally(self) -> Tally {
-  claim result.delivered == @lots.count(fish => fish.status is :delivered)
-  claim result.sunk == @lots.count(fish => fish.status is :sunk)
-  claim result.left_behind == @lots.count(fish => fish.status is :left_behind)
-
-  // A bruise counts wherever the fish ends up.
-  claim result.bruised == @lots.count(fish => fish.is_bruised)
-
-  // No fish is counted twice, and none goes missing.
-  claim result.delivered + result.sunk + result.left_behind + result.to_go == 40
-
-  Tally {
-    delivered: @lots.count(fish => fish.status is :delivered),
-    bruised: @lots.count(fish => fish.is_bruised),
-    sunk: @lots.count(fish => fish.status is :sunk),
-    left_behind: @lots.count(fish => fish.status is :left_behind),
-    to_go: @lots.count(fish => fish.is_to_go()),
-  }
-}
-
-pub fn Shift.account(self, bay: Bay) -> Account {
-  claim result.tip == pay.tip_by_the_rules(self, bay)
-  claim result.pay
-    == result.tip + @lots.sum(fish => if fish.bay == bay { pay.fish_by_the_rules(fish) } else { 0 })
-
-  // A buyer never costs the porter anything, unless one of their fish went into the harbor.
-  claim if result.sunk == 0 { result.pay >= 0 }
-
-  delivered = @lots.count(fish => fish.bay == bay and fish.status is :delivered)
-  tip = pay.tip(@truck(bay), delivered)
-  Account {
-    delivered,
-    bruised: @lots.count(fish => fish.bay == bay and fish.is_bruised),
-    sunk: @lots.count(fish => fish.bay == bay and fish.status is :sunk),
-    left_behind: @lots.count(fish => fish.bay == bay and fish.status is :left_behind),
-    tip,
-    pay: tip + @lots.sum(fish => if fish.bay == bay { pay.for_fish(fish) } else { 0 }),
-  }
-}
-
-pub fn Shift.pay(self) -> Int {
-  // Each fish and each tip counts exactly once.
-  claim result
-    == @lots.sum(fish => pay.fish_by_the_rules(fish))
-      + Bay.all.sum(bay => pay.tip_by_the_rules(self, bay))
-
-  Bay.all.sum(bay => @account(bay).pay)
 }
 
 pub fn Shift.truck(self, bay: Bay) -> Truck { @trucks[Int(bay)] }
