@@ -57,6 +57,11 @@ pub fn next_call(lots: [Tuna], call: Bay?) -> Bay? {
   Bay.all.first_where(bay => bay.number > (call?.number else 0) and has_fish_in_hall(lots, bay))
 }
 
+// A call returns to "any" as soon as its buyer has no fish in the hall.
+pub fn standing_call(lots: [Tuna], call: Bay?) -> Bay? {
+  if call is some(bay) and has_fish_in_hall(lots, bay) { call } else { none }
+}
+
 fn answers_call(fish: Tuna, call: Bay?) -> Bool {
   fish.status is :waiting and (call is none or call == fish.bay)
 }

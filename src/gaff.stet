@@ -68,3 +68,12 @@ fn Shift.next_to_gaff(self) -> Size? {
     .filter(lot => not @truck(@lots[lot].bay).has_left)
     .max_by(lot => (@fell_at[lot], lot))
 }
+
+// Notes when each fish falls in, so that the gaff can tell which was last.
+fn time_falls(before: [Tuna], after: [Tuna], edit fell_at: [Size], now: Size) {
+  require before.size == after.size, fell_at.size == after.size
+
+  for lot, fish in after {
+    if fish.status is :sunk and before[lot].status is not :sunk { fell_at[lot] = now }
+  }
+}

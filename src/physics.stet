@@ -2,6 +2,18 @@
 // glaze and collisions have the physics of one fish or two, and this applies it to them all.
 part of shift
 
+fn move_fish(edit lots: [Tuna], trails: [Trail], floor: Glaze, open_bays: [Bay]) {
+  require trails.size == lots.size
+
+  claim every lot in 0..lots.size { is_only_jostled((old lots)[lot], lots[lot]) }
+
+  slide_all(edit lots, trails, floor, open_bays)
+  bounce_off_each_other(edit lots, open_bays)
+
+  // The curbs come last, since one fish can press another into them.
+  bounce_off_curbs_and_carts(edit lots, open_bays)
+}
+
 fn slide_all(edit lots: [Tuna], trails: [Trail], floor: Glaze, open_bays: [Bay]) {
   require trails.size == lots.size
 

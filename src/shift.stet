@@ -118,65 +118,26 @@ pub fn Shift.step(edit self) {
   // is hauled off.
   claim every lot, fish in @lots { has_laid_trail((old @lots)[lot], fish, old @glaze, @glaze) }
 
-  @move_fish()
+  @step_dock()
   spec moved = self
-  for index, bay in Bay.all {
-    invariant only_hauls_off(moved, self)
-    invariant every fish in @lots { not (fish.status is :on_dock and rests_in_its_bay(fish)) }
-    invariant every lot, fish in @lots { counts_arrival((old @lots)[lot], fish) }
-    invariant every other: Bay {
-      if Int(other) < index {
-        keeps_its_time(old self, self, other)
-      } else {
-        @truck(other) == (old self).truck(other)
-      }
-    }
-
-    spec before = self
-    @run_clock(bay)
-    proof hauls_add_up(moved, before, self)
-  }
-
+  @run_clocks()
   proof trails_join_up(old self, moved, self)
 }
 
-fn Shift.move_fish(edit self) {
+// All of a step but the trucks' clocks. Its stages take fields and not the whole shift, whose
+// claims hold again only once the last is done.
+fn Shift.step_dock(edit self) {
   claim every lot, fish in @lots { counts_arrival((old @lots)[lot], fish) }
   claim every fish in @lots { not (fish.status is :on_dock and rests_in_its_bay(fish)) }
-
-  // A fish glazes the floor that it uncovers, whether it slides, is knocked, sinks or is
-  // delivered.
   claim every lot, fish in @lots { has_laid_trail((old @lots)[lot], fish, old @glaze, @glaze) }
 
   before = copy @lots
   open_bays = @open_bays()
-  auction.bring_out_next(edit @lots, @call)
-  slide_all(edit @lots, @trails, @glaze, open_bays)
-  bounce_off_each_other(edit @lots, open_bays)
-
-  // The curbs come last, since one fish can press another into them.
-  bounce_off_curbs_and_carts(edit @lots, open_bays)
-  for lot, edit fish in @lots {
-    invariant every done in 0..lot {
-      if @lots[done].status is :on_dock { not has_passed_the_edge(@lots[done]) }
-    }
-
-    invariant every other in @lots {
-      if other.status is :sunk { has_passed_the_edge(other) }
-    }
-
-    invariant every other in @lots {
-      if other.status is :delivered { rests_in_its_bay(other) }
-    }
-
-    fish.settle()
-  }
-
   @steps_done += 1
-  for lot, fish in @lots {
-    if fish.status is :sunk and before[lot].status is not :sunk { @fell_at[lot] = @steps_done }
-  }
-
+  auction.bring_out_next(edit @lots, @call)
+  move_fish(edit @lots, @trails, @glaze, open_bays)
+  for edit fish in @lots { fish.settle() }
+  time_falls(before, @lots, edit @fell_at, now: @steps_done)
   lay_trails(before, @lots, edit @trails, edit @glaze)
-  if @call is some(bay) and not auction.has_fish_in_hall(@lots, bay) { @call = none }
+  @call = auction.standing_call(@lots, @call)
 }

@@ -80,6 +80,11 @@ spec fn counts_arrival(before: Tuna, after: Tuna) -> Bool {
   }
 }
 
+// The fish is just as it was, or is no longer to go and is under the right heading.
+spec fn stays_or_is_counted(before: Tuna, after: Tuna) -> Bool {
+  identical(after, before) or (not after.is_to_go() and counts_arrival(before, after))
+}
+
 spec fn keeps_its_time(before: Shift, after: Shift, bay: Bay) -> Bool {
   truck = after.truck(bay)
   is_done = every fish in after.lots { fish.bay != bay or fish.status is :delivered | :sunk }

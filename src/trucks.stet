@@ -23,6 +23,28 @@ pub fn Shift.send_trucks_off(edit self) {
   }
 }
 
+fn Shift.run_clocks(edit self) {
+  claim every bay: Bay { keeps_its_time(old self, self, bay) }
+  claim only_hauls_off(old self, self)
+  claim every lot, fish in @lots { stays_or_is_counted((old @lots)[lot], fish) }
+
+  for index, bay in Bay.all {
+    invariant only_hauls_off(old self, self)
+    invariant every lot, fish in @lots { stays_or_is_counted((old @lots)[lot], fish) }
+    invariant every other: Bay {
+      if Int(other) < index {
+        keeps_its_time(old self, self, other)
+      } else {
+        @truck(other) == (old self).truck(other)
+      }
+    }
+
+    spec before = self
+    @run_clock(bay)
+    proof hauls_add_up(old self, before, self)
+  }
+}
+
 fn Shift.run_clock(edit self, bay: Bay) {
   claim keeps_its_time(old self, self, bay)
   claim only_hauls_off(old self, self)
