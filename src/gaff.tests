@@ -60,6 +60,50 @@ test "a truck leaves as its last fish falls in, so that one can't be gaffed" {
   expect morning.gaff() is :trucks_gone and morning == before
 }
 
+test "the gaff reports that it passed over a truck's last fish, if it took an earlier one" {
+  (lots, has_passed_over) = each(([0, 39], true), ([39, 0], false))
+  var morning = with_seven_delivered(0)
+  morning.lots[0].body.kilos = 100
+  morning.lots[39].status = :waiting
+  for lot in lots { sink(edit morning, lot) }
+  expect morning.pay() == 860 and morning.open_bays() == [:one, :two, :three, :four]
+  expect morning.account(:five).tip == 0 and morning.account(:five).left_behind == 0
+  expect morning.gaff() == :gaffed(:one, 2, has_passed_over) and morning.pay() == 960
+}
+
+// A fish falls in during a step of its own, or during the same one as the next fish.
+data Fall { bay: Bay, is_with_next: Bool }
+
+test "in any harbor, the gaff reports that it passed over a fish just if a later one is there" (
+  falls: [Fall; 6],
+  has_left: [Bool; 5],
+) {
+  var morning = timed_shift(0), harbor = List<(Int, Int)>()  // each fish's step and lot
+  for index, fall in falls {
+    lot = 8 * Int(fall.bay) + index
+    morning.lots[lot] = lying(fall.bay, 80.0 + 12.0 * F64(index), 22.0)
+    harbor.push((morning.steps_done, lot))
+    if not fall.is_with_next { morning.step() }
+  }
+
+  morning.step()
+  for bay in Bay.all {
+    if has_left[Int(bay)] { morning.send_off(bay) }
+  }
+
+  harbor.sort()
+  for gaffs_left in [2, 1, 0] {
+    gaffing = morning.gaff()
+    taken = harbor.find_where(((_, lot)) => morning.lots[lot].status is :waiting) else {
+      expect gaffing is :trucks_gone
+      return
+    }
+
+    bay = morning.lots[harbor.remove(taken).1].bay
+    expect gaffing == :gaffed(bay, gaffs_left, taken < harbor.size)
+  }
+}
+
 // ## What becomes of it
 
 test "a gaffed fish is to go again, with its charge lifted, and earns half" {

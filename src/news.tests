@@ -63,6 +63,34 @@ test "however many trucks leave, the news fits in 80 columns" {
   expect line.size <= 80 and line.count("1438") == bays.size
 }
 
+fn news_of(gaffing: Gaffing) -> Text? { summary([Event { kind: :gaff(gaffing) }], 80) }
+
+test "the news of G has the buyer and the gaffs left, and says if a fish was skipped" {
+  bay = each(Bay.all)
+  (gaffs_left, left) = each((2, "2 gaffs left."), (1, "1 gaff left."), (0, "0 gaffs left."))
+  expect news_of(:gaffed(bay, gaffs_left, false)) == "Gaffed buyer {bay.number}'s tuna! {left}"
+  expect news_of(:gaffed(bay, gaffs_left, true))
+    == "Skipped a fish, gaffed buyer {bay.number}'s! {left}"
+}
+
+test "the news of G says why nothing was gaffed" {
+  expect news_of(:no_gaff_left) == "No gaff is left this morning."
+  expect news_of(:harbor_empty) == "There's no fish to gaff."
+  expect news_of(:trucks_gone) == "No fish to gaff: its truck has left."
+}
+
+test "a truck whose last fish fell in is named with no tip, beside the news of G" {
+  (has_passed_over, of_gaff) = each(
+    (true, "Skipped a fish, gaffed buyer 1's! 2 gaffs left."),
+    (false, "Gaffed buyer 1's tuna! 2 gaffs left."),
+  )
+
+  var morning = shift.with_seven_delivered(0)
+  shift.sink(edit morning, 39)
+  recent = departures(Bay.all, morning) + [Event { kind: :gaff(:gaffed(:one, 2, has_passed_over)) }]
+  expect summary(recent, 80) == "Truck 5 leaves, with no tip.  {of_gaff}"
+}
+
 test "any news of the gaff shows beside that of one truck or two" {
   trucks = Bay.all[..each(1, 2)].map(bay => departure(bay, tip: 1438))
   latest = Event {

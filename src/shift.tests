@@ -1,10 +1,12 @@
+// The setups that the tests of all of the shift's parts share, and then the tests of the call.
 import vectors { vec2 }
 import ./body { Body }
-import ./news { Event }
 import ./porter { Aim, Porter, Strength }
 
 const east: Vector = vec2(1.0, 0.0)
 const north: Vector = vec2(0.0, -1.0)
+
+// ## Mornings to start from
 
 fn lying(bay: Bay, x: F64, y: F64, heading: F64 = 0.0) -> Tuna {
   Tuna { bay, body: Body { kilos: 160, middle: vec2(x, y), heading }, status: :on_dock }
@@ -16,6 +18,41 @@ fn shift_with(placed: [Tuna]) -> Shift {
   for lot, fish in placed { morning.lots[lot] = fish }
   morning
 }
+
+// A shift in which every fish has gone into the harbor, so that no more come out.
+fn cleared_dock() -> Shift {
+  var morning = Shift.new(1)
+  morning.lots = List.filled(40, Tuna { ..lying(:one, 75.0, 22.0), status: :sunk })
+  morning
+}
+
+// Buyers 5, 1, 4, 2 and 3 are due out in that order, and every fish weighs 160 kg. The clocks have
+// run for `steps`, but all the fish are still in the hall. Lots 0 to 7 are buyer 1's, and so on.
+fn timed_shift(steps: Size) -> Shift {
+  var morning = Shift.new(1)
+  for index, minutes in [6, 10, 12, 8, 4] {
+    morning.trucks[index].steps_left = minutes * 6000 - steps
+  }
+
+  for lot, edit fish in morning.lots {
+    fish = Tuna { ..lying(Bay.all[lot / 8], 16.0, 13.0), status: :waiting }
+  }
+
+  morning
+}
+
+// Buyer 5's eighth fish, which is lot 39, lies in its bay and has yet to be counted.
+pub fn with_seven_delivered(steps: Size) -> Shift {
+  var morning = timed_shift(steps)
+  morning.lots[39] = lying(:five, 39.0, 34.0)
+  for lot in 32..39 {
+    morning.lots[lot] = Tuna { ..morning.lots[39], status: :delivered }
+  }
+
+  morning
+}
+
+// ## Things to do to one
 
 fn wait(edit morning: Shift, steps: Int) {
   for _ in 0..steps { morning.step() }
@@ -30,21 +67,6 @@ fn shove(edit morning: Shift, lot: Size, direction: Vector, speed: F64) {
   wait(edit morning, 600)
 }
 
-fn glaze_over(edit morning: Shift, from: Vector, to: Vector) {
-  var trail = copy no_trail
-  morning.glaze.add_trail(from, to, edit trail)
-}
-
-// Where a lone fish stops if it lays no glaze at all.
-fn stop_with_no_trail(take fish: Body, floor: Glaze) -> Body {
-  while not fish.is_at_rest() and not dock.is_past_edge(fish.middle) {
-    fish.slide(floor.friction_under(fish.middle), 0.01)
-    collisions.bounce_off_solids(edit fish, Bay.all)
-  }
-
-  fish
-}
-
 // Pushes the first fish due south, as hard as the porter would, and waits for it to stop.
 fn push_south(edit morning: Shift, aim: Aim, strength: Strength) {
   var player = Porter.new()
@@ -55,11 +77,21 @@ fn push_south(edit morning: Shift, aim: Aim, strength: Strength) {
   wait(edit morning, 600)
 }
 
-// A shift in which every fish has gone into the harbor, so that no more come out.
-fn cleared_dock() -> Shift {
-  var morning = Shift.new(1)
-  morning.lots = List.filled(40, Tuna { ..lying(:one, 75.0, 22.0), status: :sunk })
-  morning
+// Sets a fish sliding and spinning at the east edge, so that it falls in during the next step.
+fn teeter(edit morning: Shift, lot: Size, y: F64 = 22.0) {
+  edit fish = morning.lots[lot]
+  fish.body = Body { ..fish.body, middle: vec2(73.95, y), velocity: east * 10.0, spin: 3.0 }
+  fish.status = :on_dock
+}
+
+pub fn sink(edit morning: Shift, lot: Size) {
+  teeter(edit morning, lot)
+  morning.step()
+}
+
+fn glaze_over(edit morning: Shift, from: Vector, to: Vector) {
+  var trail = copy no_trail
+  morning.glaze.add_trail(from, to, edit trail)
 }
 
 // Tips the fish on the middle mark into the harbor, and returns the lots that come out in its
@@ -80,6 +112,18 @@ fn calls_after(edit morning: Shift, presses: Size) -> List<Bay?> {
     morning.call
   })
 }
+
+// Where a lone fish stops if it lays no glaze at all.
+fn stop_with_no_trail(take fish: Body, floor: Glaze) -> Body {
+  while not fish.is_at_rest() and not dock.is_past_edge(fish.middle) {
+    fish.slide(floor.friction_under(fish.middle), 0.01)
+    collisions.bounce_off_solids(edit fish, Bay.all)
+  }
+
+  fish
+}
+
+// ## The call
 
 test "a called buyer's fish come out in the auction's order, and the rest keep their places" {
   var morning = shift_with([])
@@ -102,95 +146,4 @@ test "the call returns to any as the buyer's last fish comes out" {
   }
 
   expect morning.call is none and clear_a_mark(edit morning).size == 1
-}
-
-// Buyers 5, 1, 4, 2 and 3 are due out in that order, and every fish weighs 160 kg. The clocks have
-// run for `steps`, but all the fish are still in the hall. Lots 0 to 7 are buyer 1's, and so on.
-fn timed_shift(steps: Size) -> Shift {
-  var morning = Shift.new(1)
-  for index, minutes in [6, 10, 12, 8, 4] {
-    morning.trucks[index].steps_left = minutes * 6000 - steps
-  }
-
-  for lot, edit fish in morning.lots {
-    fish = Tuna { ..lying(Bay.all[lot / 8], 16.0, 13.0), status: :waiting }
-  }
-
-  morning
-}
-
-// Buyer 5's eighth fish, which is lot 39, lies in its bay and has yet to be counted.
-fn with_seven_delivered(steps: Size) -> Shift {
-  var morning = timed_shift(steps)
-  morning.lots[39] = lying(:five, 39.0, 34.0)
-  for lot in 32..39 {
-    morning.lots[lot] = Tuna { ..morning.lots[39], status: :delivered }
-  }
-
-  morning
-}
-
-// Sets a fish sliding and spinning at the east edge, so that it falls in during the next step.
-fn teeter(edit morning: Shift, lot: Size, y: F64 = 22.0) {
-  edit fish = morning.lots[lot]
-  fish.body = Body { ..fish.body, middle: vec2(73.95, y), velocity: east * 10.0, spin: 3.0 }
-  fish.status = :on_dock
-}
-
-fn sink(edit morning: Shift, lot: Size) {
-  teeter(edit morning, lot)
-  morning.step()
-}
-
-test "the news says that the gaff passed over a truck's last fish, if it took an earlier one" {
-  (lots, of_gaff) = each(
-    ([0, 39], "Skipped a fish, gaffed buyer 1's! 2 gaffs left."),
-    ([39, 0], "Gaffed buyer 1's tuna! 2 gaffs left."),
-  )
-
-  var morning = with_seven_delivered(0)
-  morning.lots[0].body.kilos = 100
-  morning.lots[39].status = :waiting
-  for lot in lots { sink(edit morning, lot) }
-  expect morning.pay() == 860
-  recent = news.departures(Bay.all, morning) + [Event { kind: :gaff(morning.gaff()) }]
-  expect morning.pay() == 960
-  expect news.summary(recent, 80) == "Truck 5 leaves, with no tip.  {of_gaff}"
-}
-
-// A fish falls in during a step of its own, or during the same one as the next fish.
-data Fall { bay: Bay, is_with_next: Bool }
-
-test "in any harbor, the news says that a fish was skipped just if a later one was" (
-  falls: [Fall; 6],
-  has_left: [Bool; 5],
-) {
-  var morning = timed_shift(0), harbor = List<(Int, Int)>()  // each fish's step and lot
-  for index, fall in falls {
-    lot = 8 * Int(fall.bay) + index
-    morning.lots[lot] = lying(fall.bay, 80.0 + 12.0 * F64(index), 22.0)
-    harbor.push((morning.steps_done, lot))
-    if not fall.is_with_next { morning.step() }
-  }
-
-  morning.step()
-  for bay in Bay.all {
-    if has_left[Int(bay)] { morning.send_off(bay) }
-  }
-
-  harbor.sort()
-  for left in ["2 gaffs left.", "1 gaff left.", "0 gaffs left."] {
-    told = news.summary([Event { kind: :gaff(morning.gaff()) }], 80)
-    taken = harbor.find_where(((_, lot)) => morning.lots[lot].status is :waiting) else {
-      expect told == "No fish to gaff: its truck has left."
-      return
-    }
-
-    buyer = morning.lots[harbor.remove(taken).1].bay.number
-    if taken < harbor.size {
-      expect told == "Skipped a fish, gaffed buyer {buyer}'s! {left}"
-    } else {
-      expect told == "Gaffed buyer {buyer}'s tuna! {left}"
-    }
-  }
 }
