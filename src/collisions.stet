@@ -4,6 +4,7 @@ part first_touch
 import vectors { vec2 }
 import ./body { Body }
 import ./dock { Bay, Rect, Vector }
+import ./side { Side }
 
 // The share of the closing speed that comes back after a knock.
 const bounciness = 0.3
@@ -36,6 +37,14 @@ fn Solid.is_in_reach(self, fish: Body, open_bays: [Bay]) -> Bool {
 
 // `normal` is the way that the fish has to move, by `depth`, to be clear.
 data Contact { point: Vector, normal: Vector, depth: F64 }
+
+// The move that takes a corner of something else back out through a side.
+fn Contact.through(side: Side, corner: Vector) -> Contact {
+  Contact { point: side.nearest(corner), normal: side.outward(), depth: -side.gap_to(corner) }
+}
+
+// The same contact, as it's felt by the other of the two.
+fn Contact.reversed(self) -> Contact { Contact { ..self, normal: -@normal } }
 
 pub fn bounce_off_solids(edit fish: Body, open_bays: [Bay]) {
   claim fish.kilos == old fish.kilos
@@ -74,44 +83,41 @@ pub fn bounce_apart(edit a: Body, edit b: Body) {
 
 pub fn are_touching(a: Body, b: Body) -> Bool { contact_between(a, b) is not none }
 
-// The contact of the straight stretch of skin that's deepest in the solid.
+// The contact of the side of a fish that's deepest in the solid.
 fn contact_with(solid: Rect, outline: [Vector]) -> Contact? {
   var contacts = List<Contact>()
-  for index, from in outline {
-    to = outline[(index + 1) % outline.size]
-    if way_out(solid, from, to) is some(contact) { contacts.push(contact) }
+  for index in 0..outline.size {
+    if way_out(solid, Side(outline, index)) is some(contact) { contacts.push(contact) }
   }
 
   contacts.max_by(contact => contact.depth)
 }
 
-// The shortest move that takes a stretch of skin out of a solid: through one of the solid's sides,
-// or back off a corner that has dug in between the stretch's ends.
-fn way_out(solid: Rect, from: Vector, to: Vector) -> Contact? {
+// The shortest move that takes a side of a fish out of a solid: through one of the solid's walls,
+// or back off a corner that has dug in between the side's ends.
+fn way_out(solid: Rect, side: Side) -> Contact? {
+  Side { from, to, .. } = side
   (west, east) = if from.x <= to.x { (from, to) } else { (to, from) }
   (north, south) = if from.y <= to.y { (from, to) } else { (to, from) }
-  sides = [
+  walls = [
     Contact { point: east, normal: vec2(-1.0, 0.0), depth: east.x - solid.left },
     Contact { point: west, normal: vec2(1.0, 0.0), depth: solid.right - west.x },
     Contact { point: south, normal: vec2(0.0, -1.0), depth: south.y - solid.top },
     Contact { point: north, normal: vec2(0.0, 1.0), depth: solid.bottom - north.y },
   ]
-  by_side = try sides.min_by(side => side.depth)
-  if by_side.depth < 0.0 { return none }
+  by_wall = try walls.min_by(wall => wall.depth)
+  if by_wall.depth < 0.0 { return none }
 
-  by_corner = try way_off_corner(solid, from, to)
-  if by_corner.depth < by_side.depth { by_corner } else { by_side }
+  by_corner = try way_off_corner(solid, side)
+  if by_corner.depth < by_wall.depth { by_corner } else { by_wall }
 }
 
-// Returns none if the whole solid is on one side of the line through `from` and `to`.
-fn way_off_corner(solid: Rect, from: Vector, to: Vector) -> Contact? {
-  stretch = to - from
-  normal = -stretch.perpendicular() / stretch.length()
+// Returns none if the side's line misses the solid.
+fn way_off_corner(solid: Rect, side: Side) -> Contact? {
   corners = solid.corners()
-  deepest = try corners.max_by(corner => corner.dot(normal))
-  depth = (deepest - from).dot(normal)
-  if depth < 0.0 or corners.all(corner => (corner - from).dot(normal) > 0.0) { return none }
-  Contact { point: nearest_between(from, to, deepest), normal, depth }
+  deepest = try side.deepest(corners)
+  if side.gap_to(deepest) > 0.0 or corners.all(corner => side.gap_to(corner) < 0.0) { return none }
+  Contact.through(side, deepest).reversed()
 }
 
 // The deepest overlap of two fish, as it's felt by `a`.
@@ -127,26 +133,20 @@ fn contact_between(a: Body, b: Body) -> Contact? {
 fn overlap(shape: [Vector], other: [Vector]) -> Contact? {
   ours = try way_through_skin(shape, other)
   theirs = try way_through_skin(other, shape)
-  if ours.depth <= theirs.depth { ours } else { Contact { ..theirs, normal: -theirs.normal } }
+  if ours.depth <= theirs.depth { ours } else { theirs.reversed() }
 }
 
-// The shortest move that takes all the corners out through one stretch of a convex skin. It's none
-// if they're all outside one already.
+// The shortest move that takes all the corners out through one side of a convex skin. It's none if
+// they're all outside one already.
 fn way_through_skin(corners: [Vector], skin: [Vector]) -> Contact? {
   var ways = List<Contact>()
-  for index, from in skin {
-    to = skin[(index + 1) % skin.size]
-    normal = (to - from).perpendicular() / (to - from).length()
-    deepest = try corners.min_by(corner => corner.dot(normal))
-    depth = (from - deepest).dot(normal)
-    if depth <= 0.0 { return none }
-    ways.push(Contact { point: nearest_between(from, to, deepest), normal, depth })
+  ways.reserve(skin.size)
+  for index in 0..skin.size {
+    side = Side(skin, index)
+    deepest = try side.deepest(corners)
+    if side.gap_to(deepest) >= 0.0 { return none }
+    ways.push(Contact.through(side, deepest))
   }
 
   ways.min_by(way => way.depth)
-}
-
-fn nearest_between(from: Vector, to: Vector, point: Vector) -> Vector {
-  share = (point - from).dot(to - from) / (to - from).length_squared()
-  from.mix(to, share.clamp(0.0, 1.0))
 }

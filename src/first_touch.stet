@@ -96,7 +96,7 @@ fn hardest_poke(a: Thing, b: Thing) -> F64 {
           Side(b.outline(at), side).gap_to(a.outline(at)[corner]) <= 0.0
         })
 
-        touch = Side(b.outline(share), side).touch_by(a.outline(share), corner) else continue
+        touch = touch_on(Side(b.outline(share), side), a.outline(share), corner) else continue
         hardest = max(hardest, closing_speed(a, b, share, touch))
       }
     }
@@ -116,29 +116,14 @@ fn first_time(start: F64, end: F64, has_happened: fn(F64) -> Bool) -> F64 {
   late
 }
 
-// One straight stretch of an outline.
-data Side { from: Vector, to: Vector, outward: Vector }
-
-fn Side.new(outline: [Vector], index: Size) -> Side {
-  (from, to) = (outline[index], outline[(index + 1) % outline.size])
-  Side { from, to, outward: (to - from).perpendicular() / (to - from).length() }
-}
-
-// How far a point is outside the line that the side lies on.
-fn Side.gap_to(self, point: Vector) -> F64 { (point - @from).dot(@outward) }
-
-fn Side.distance_to(self, point: Vector) -> F64 {
-  (nearest_between(@from, @to, point) - point).length()
-}
-
-// The touch of a corner that has just reached the side's line. There's none if it's beyond the
-// side's ends, or if it's only following the skin beside it in, since that touched first.
-fn Side.touch_by(self, outline: [Vector], corner: Size) -> Contact? {
+// The touch of a corner that has just reached a side's line. There's none if it's beyond the side's
+// ends, or if it's only following the skin beside it in, since that touched first.
+fn touch_on(side: Side, outline: [Vector], corner: Size) -> Contact? {
   point = outline[corner]
-  if @distance_to(point) > rounding { return none }
+  if side.distance_to(point) > rounding { return none }
   for beside in [corner - 1, corner + 1] {
-    if @gap_to(outline[beside.floor_mod(outline.size)]) < -rounding { return none }
+    if side.gap_to(outline[beside.floor_mod(outline.size)]) < -rounding { return none }
   }
 
-  Contact { point, normal: @outward, depth: 0.0 }
+  Contact { point, normal: side.outward(), depth: 0.0 }
 }
