@@ -29,6 +29,8 @@ const solids = [
   Solid { area: Rect { ..Bay.five.cart, bottom: 200.0 }, bay: :five },
 ]
 
+const solid_velocity: Vector = vec2(0.0, 0.0)
+
 // Only the open bays still have their carts.
 fn Solid.is_in_reach(self, fish: Body, open_bays: [Bay]) -> Bool {
   if @bay is some(bay) and not open_bays.has(bay) { return false }
@@ -46,6 +48,10 @@ fn Contact.through(side: Side, corner: Vector) -> Contact {
 // The same contact, as it's felt by the other of the two.
 fn Contact.reversed(self) -> Contact { Contact { ..self, normal: -@normal } }
 
+// How fast two things close here, which is negative if they're parting. Both velocities are those
+// at the point of contact, and `ours` is that of the one that `normal` would move clear.
+fn Contact.closing_speed(self, ours: Vector, theirs: Vector) -> F64 { (theirs - ours).dot(@normal) }
+
 pub fn bounce_off_solids(edit fish: Body, open_bays: [Bay]) {
   claim fish.kilos == old fish.kilos
 
@@ -60,7 +66,7 @@ pub fn bounce_off_solids(edit fish: Body, open_bays: [Bay]) {
 
 fn bounce(edit fish: Body, contact: Contact) {
   Contact { point, normal, depth } = contact
-  closing_speed = max(-fish.velocity_at(point).dot(normal), 0.0)
+  closing_speed = max(contact.closing_speed(fish.velocity_at(point), solid_velocity), 0.0)
   impulse = (1.0 + bounciness) * closing_speed / fish.mobility(point, normal)
   fish.apply_impulse(point, normal * impulse)
   fish.middle += normal * (depth + clearance)
@@ -69,8 +75,9 @@ fn bounce(edit fish: Body, contact: Contact) {
 pub fn bounce_apart(edit a: Body, edit b: Body) {
   claim a.kilos == old a.kilos and b.kilos == old b.kilos
 
-  Contact { point, normal, depth } = contact_between(a, b) else return
-  closing_speed = max((b.velocity_at(point) - a.velocity_at(point)).dot(normal), 0.0)
+  contact = contact_between(a, b) else return
+  Contact { point, normal, depth } = contact
+  closing_speed = max(contact.closing_speed(a.velocity_at(point), b.velocity_at(point)), 0.0)
   mobility = a.mobility(point, normal) + b.mobility(point, normal)
   impulse = normal * ((1.0 + bounciness) * closing_speed / mobility)
   a.apply_impulse(point, impulse)

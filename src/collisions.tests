@@ -18,7 +18,7 @@ fn energy(fish: Body) -> F64 {
 
 // The slide that brought a fish to where it is.
 fn arrival(fish: Body) -> Move {
-  Move { from: fish.after_slide(0.0, -0.05), to: fish, cause: :slide }
+  Move { from: fish.after_slide(0.0, -0.05), to: fish, kind: :slide }
 }
 
 // Returns the speed of the knock.

@@ -19,33 +19,33 @@ const halvings = 40
 const rounding = 1e-9
 
 // A fish moves as it slides through a step, and as a bounce sets it clear of what it hit.
-pub type Cause = slide | bounce
+pub type MoveKind = slide | bounce
 
-pub data Move { from: Body, to: Body, cause: Cause }
+pub data Move { from: Body, to: Body, kind: MoveKind }
 
 // The fish when this share of the move is done. Friction slows it only at the end of a slide, but a
 // bounce changes its motion at the start.
 fn Move.at(self, share: F64) -> Body {
-  var fish = if @cause is :slide { @from } else { @to }
+  var fish = if @kind is :slide { @from } else { @to }
   fish.middle = @from.middle.mix(@to.middle, share)
   fish.heading = @from.heading + (@to.heading - @from.heading) * share
   fish
 }
 
 // One of the two things in a knock.
-type Thing = fish(Move) | solid(Rect)
+type Collider = fish(Move) | solid(Rect)
 
-fn Thing.outline(self, share: F64) -> List<Vector> {
+fn Collider.outline(self, share: F64) -> List<Vector> {
   match self {
     :fish(move) => move.at(share).outline()
     :solid(area) => area.corners().reversed()
   }
 }
 
-fn Thing.velocity(self, share: F64, point: Vector) -> Vector {
+fn Collider.velocity(self, share: F64, point: Vector) -> Vector {
   match self {
     :fish(move) => move.at(share).velocity_at(point)
-    :solid(_) => vec2(0.0, 0.0)
+    :solid(_) => solid_velocity
   }
 }
 
@@ -56,7 +56,7 @@ pub fn knock_on_solids(move: Move, open_bays: [Bay]) -> F64 {
     if not solid.is_in_reach(move.to, open_bays) { continue }
     if contact_with(solid.area, move.to.outline()) is none { continue }
     at_start = contact_with(solid.area, move.from.outline())
-    hardest = max(hardest, hardest_knock(:fish(move), :solid(solid.area), at_start))
+    hardest = max(hardest, knock_speed(:fish(move), :solid(solid.area), at_start))
   }
 
   hardest
@@ -65,22 +65,24 @@ pub fn knock_on_solids(move: Move, open_bays: [Bay]) -> F64 {
 // The same for two fish that move at once.
 pub fn knock_between(a: Move, b: Move) -> F64 {
   if not are_touching(a.to, b.to) { return 0.0 }
-  hardest_knock(:fish(a), :fish(b), contact_between(a.from, b.from))
+  knock_speed(:fish(a), :fish(b), contact_between(a.from, b.from))
 }
 
-// Skins that already touch as the move starts are judged there, so a knock carries through a pile.
-fn hardest_knock(a: Thing, b: Thing, at_start: Contact?) -> F64 {
-  pressed = at_start.map(contact => closing_speed(a, b, 0.0, contact)) else 0.0
-  max(pressed, max(hardest_poke(a, b), hardest_poke(b, a)))
+// The fastest that two things close, over every way that they can meet: a corner of either lands on
+// the other, or they already touch as the move starts. That last carries a knock through a pile.
+fn knock_speed(a: Collider, b: Collider, at_start: Contact?) -> F64 {
+  pressed = at_start.map(contact => speed_at(contact, a, b, 0.0)) else 0.0
+  max(pressed, max(fastest_corner_landing(a, b), fastest_corner_landing(b, a)))
 }
 
-fn closing_speed(a: Thing, b: Thing, share: F64, contact: Contact) -> F64 {
-  (b.velocity(share, contact.point) - a.velocity(share, contact.point)).dot(contact.normal)
+// How fast `a` and `b` close at a contact, when this share of the move is done.
+fn speed_at(contact: Contact, a: Collider, b: Collider, share: F64) -> F64 {
+  contact.closing_speed(a.velocity(share, contact.point), b.velocity(share, contact.point))
 }
 
 // The fastest that any corner of `a` lands on a side of `b`. There can be several in one move, as
 // when a flank brushes a curb just before the tail slaps it.
-fn hardest_poke(a: Thing, b: Thing) -> F64 {
+fn fastest_corner_landing(a: Collider, b: Collider) -> F64 {
   var hardest = 0.0, corners = a.outline(0.0), skin = b.outline(0.0)
   for slice in 0..slices {
     (start, end) = (F64(slice) / F64(slices), F64(slice + 1) / F64(slices))
@@ -97,7 +99,7 @@ fn hardest_poke(a: Thing, b: Thing) -> F64 {
         })
 
         touch = touch_on(Side(b.outline(share), side), a.outline(share), corner) else continue
-        hardest = max(hardest, closing_speed(a, b, share, touch))
+        hardest = max(hardest, speed_at(touch, a, b, share))
       }
     }
   }

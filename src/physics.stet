@@ -65,14 +65,14 @@ fn bounce_off_curbs_and_carts(edit lots: [Tuna], open_bays: [Bay]) {
 
 // Bruises the fish that were knocked hard on their way from where they were `before`. This has to
 // follow every move, since even a bounce off one thing can knock a fish into the next.
-fn judge_knocks(before: [Tuna], edit lots: [Tuna], cause: Cause, open_bays: [Bay]) {
+fn judge_knocks(before: [Tuna], edit lots: [Tuna], kind: MoveKind, open_bays: [Bay]) {
   require before.size == lots.size
 
   claim every lot in 0..lots.size { is_only_jostled((old lots)[lot], lots[lot]) }
 
   for lot in 0..lots.size {
     if lots[lot].status is not :on_dock or lots[lot].body == before[lot].body { continue }
-    move = Move { from: before[lot].body, to: lots[lot].body, cause }
+    move = Move { from: before[lot].body, to: lots[lot].body, kind }
     lots[lot].take_knock(collisions.knock_on_solids(move, open_bays))
     for other in 0..lots.size {
       if other == lot or lots[other].status is not :on_dock { continue }
@@ -82,7 +82,7 @@ fn judge_knocks(before: [Tuna], edit lots: [Tuna], cause: Cause, open_bays: [Bay
       speed = collisions.knock_between(move, Move {
         from: before[other].body,
         to: lots[other].body,
-        cause,
+        kind,
       })
 
       lots[lot].take_knock(speed)

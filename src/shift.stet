@@ -2,7 +2,7 @@
 part accounts, gaff, physics, shift_laws, trucks
 
 import ./auction { catch_size }
-import ./collisions { Cause, Move }
+import ./collisions { Move, MoveKind }
 import ./dock { Bay, Vector }
 import ./glaze { Glaze, Trail, no_trail }
 import ./pay
