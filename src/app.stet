@@ -14,6 +14,12 @@ const news_beats = 2 * beats_per_second
 // The clock runs only while the player is working.
 pub type Phase = briefing | working | paused | finished
 
+// Each way that the game can be kept waiting.
+pub type Interruption =
+  | pause         // The player asked for it, and it lasts until they go back to work.
+  | small_window  // There's no room to show the dock.
+  | stall         // The program was suspended or held up, as by Ctrl-Z.
+
 pub type App {
   pub readonly phase: Phase = :briefing,
   pub readonly shift: Shift,
@@ -75,11 +81,13 @@ pub fn App.start_work(edit self) {
   @phase = :working
 }
 
-pub fn App.pause(edit self) {
+// Whenever the game waits, a run ends. It wouldn't by itself, since the porter goes by beats, and
+// there are none during a wait.
+pub fn App.interrupt(edit self, interruption: Interruption) {
   claim @porter.is_halted() and @porter.position == old @porter.position
 
-  if @phase is :working { @phase = :paused }
   @porter.halt()
+  if interruption is :pause and @phase is :working { @phase = :paused }
 }
 
 pub fn App.send_trucks_off(edit self) {

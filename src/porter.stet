@@ -45,7 +45,6 @@ pub type Porter {
   facing: Direction = :east,
   beats_since_key: Size = repeat_beats + 1,
   presses_in_a_row: Size = 0,
-  is_running: Bool = false,
 }
   // The porter can't fall in.
   claim 4.0 <= @position.x <= 75.0 and 5.0 <= @position.y <= 39.0
@@ -57,20 +56,21 @@ pub fn Porter.new() -> Porter { Porter {} }
 pub fn Porter.steer(edit self, direction: Direction) {
   is_repeat = direction == @facing and @beats_since_key <= repeat_beats
   @presses_in_a_row = if is_repeat { @presses_in_a_row + 1 } else { 1 }
-  @is_running = @presses_in_a_row >= presses_to_run
   @facing = direction
   @beats_since_key = 0
-  if not @is_running { @take_pace() }
+  if not @is_running() { @take_pace() }
 }
 
-// No beats go by while the game waits, but that still ends a run, and any presses toward one.
-pub fn Porter.halt(edit self) { (@is_running, @presses_in_a_row) = (false, 0) }
+fn Porter.is_running(self) -> Bool { @presses_in_a_row >= presses_to_run }
 
-pub spec fn Porter.is_halted(self) -> Bool { not @is_running and @presses_in_a_row == 0 }
+// Ends a run, and forgets any presses toward one.
+pub fn Porter.halt(edit self) { @presses_in_a_row = 0 }
+
+pub spec fn Porter.is_halted(self) -> Bool { @presses_in_a_row == 0 }
 
 pub fn Porter.beat(edit self) {
   @beats_since_key += 1
-  if @is_running and @beats_since_key <= repeat_beats { @take_pace() }
+  if @is_running() and @beats_since_key <= repeat_beats { @take_pace() }
 }
 
 fn Porter.take_pace(edit self) {

@@ -20,7 +20,7 @@ pub type Shift {
   pub readonly glaze: Glaze,
   pub readonly call: Bay? = none,  // none is "any"
   pub readonly gaffs_left: Size = gaffs_per_morning,
-  pub readonly steps_done: Size = 0,
+  steps_done: Size = 0,
   trucks: [Truck; 5],   // by bay
   trails: List<Trail>,  // by lot, of the slide that's under way
   fell_at: List<Size>,  // by lot, the step in which it last fell in

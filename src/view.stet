@@ -1,4 +1,5 @@
 // What the screen shows, and what each key does.
+import bytes { encode_to, try_decode }
 import extra/term_ui as ui
 import extra/tui { Frame, Key, Run, Style }
 import ./app { App }
@@ -33,18 +34,34 @@ table keys_for(direction: Direction) -> [Key; 3] {
 // This runs again after every key or timer, so the state changes only inside a handler.
 pub fn show(edit game: App, has_color: Bool) {
   ui.with_size((columns, rows) => {
-    if columns < min_columns or rows < min_rows {
-      ask_for_room(edit game)
-    } else {
-      show_game(edit game, has_color)
-    }
+    has_room = columns >= min_columns and rows >= min_rows
+    keep_time(edit game, has_room)
+    if has_room { show_game(edit game, has_color) } else { ask_for_room() }
   })
 }
 
-// There's no beat here, so the game waits.
-fn ask_for_room(edit game: App) {
+// Gives the game its beats, and tells it of each interruption that the player didn't ask for.
+fn keep_time(edit game: App, has_room: Bool) {
+  if ui.has_changed("room", "{has_room}") and not has_room { game.interrupt(:small_window) }
+  if has_room and game.phase is :working {
+    on_beat(gap => {
+      if gap >= stall_time { game.interrupt(:stall) }
+      game.beat()
+    })
+  }
+}
+
+// Calls `handler` at each beat, with the time since the last. The timer and that time both start
+// afresh after a frame that leaves this call out.
+fn on_beat(handler: fn(Duration)) {
+  now = ui.elapsed()
+  ui.with_state("beat", "last", now, try_decode<Duration>, encode_to<Duration>, (edit last) => {
+    if ui.every("beat", app.beat_time) { handler(now - replace(edit last, now)) }
+  })
+}
+
+fn ask_for_room() {
   ui.text("Enlarge the window to {min_columns} columns and {min_rows} rows, or press q to quit.")
-  game.porter.halt()  // This is safe to repeat, and a timer would miss a very short wait.
   if dialogs.is_any_pressed("qQ") { ui.quit() }
 }
 
@@ -67,16 +84,13 @@ fn show_game(edit game: App, has_color: Bool) {
 }
 
 fn play(edit game: App) {
-  // Each beat starts this timer afresh, by changing its name.
-  if ui.after("stall {game.shift.steps_done}", stall_time) { game.porter.halt() }
-  if ui.every("beat", app.beat_time) { game.beat() }
   if ui.is_pressed(:char(' ')) { game.push() }
   if ui.is_pressed(:tab) { game.porter.switch_aim() }
   if dialogs.is_any_pressed("cC") { game.call_next() }
   if dialogs.is_any_pressed("gG") { game.gaff() }
 
   // Q is next to W, A and 1, so it only pauses, and a second press quits.
-  if dialogs.is_any_pressed("pPqQ?") or ui.is_pressed(:escape) { game.pause() }
+  if dialogs.is_any_pressed("pPqQ?") or ui.is_pressed(:escape) { game.interrupt(:pause) }
 
   for direction in Direction.all {
     for key in keys_for(direction) {

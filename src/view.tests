@@ -234,6 +234,27 @@ test "however the game has waited, I stand still until I press a direction, whic
   expect sitting.game.porter.position == dock.quay.nearest(stopped_at + direction.pace)
 }
 
+test "a gap between beats ends a run at a quarter of a second, and no sooner" {
+  (gap, paces) = each((249ms, 2.0), (250ms, 0.0))
+  var sitting = at_work()
+  sitting.hold("d")
+  let_go_at = copy sitting.game.porter.position
+  sitting.session.advance(gap)
+  _ = sitting.screen()
+  sitting.wait(5)
+  expect sitting.game.porter.position == let_go_at + vec2(paces, 0.0)
+}
+
+test "a run can start before the first beat after a long pause" {
+  var sitting = at_work()
+  sitting.press("p")
+  sitting.wait(25)
+  sitting.press("\r")
+  sitting.press("ddd")
+  sitting.wait(5)
+  expect sitting.game.porter.position == vec2(13.0, 22.0)
+}
+
 test "a run goes on while the window changes size, if it stays large enough" {
   var sitting = at_work()
   sitting.hold("d")
