@@ -1,6 +1,7 @@
 import math { pi }
 import random
 import vectors { vec2 }
+import ./tuna { lying }
 
 // ## The tally
 
@@ -46,8 +47,7 @@ test "a delivery earns a coin a kilo, or half if it's bruised, and the harbor co
     (240, true, 75.0, 1),
     (100, false, 75.0, -99),
   ] {
-    morning.lots[16 + lot] = Tuna { ..lying(:three, x, 10.0), is_bruised }
-    morning.lots[16 + lot].body.kilos = kilos
+    morning.lots[16 + lot] = Tuna { ..lying(:three, x, 10.0, kilos: kilos), is_bruised }
     morning.step()
     expect morning.pay() == total
   }

@@ -1,5 +1,6 @@
 import math { pi }
 import ./body { Body }
+import ./tuna { lying }
 
 // The fish has to be for bay 3, 4 or 5, which it fits without a spin.
 fn deliver(edit morning: Shift, lot: Size) {

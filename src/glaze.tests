@@ -1,3 +1,14 @@
+import ./dock { Rect }
+
+// Glazes each square in `area`, as if so many more fish had passed over it. It's for the tests of
+// any module.
+pub fn coat(edit floor: Glaze, area: Rect, passes: Size) {
+  for square, edit count in floor.passes {
+    center = vec2(F64(square % dock.width), F64(square / dock.width)) + 0.5
+    if area.has(center) { count += passes }
+  }
+}
+
 // Drags a belly east from x = 10 to x = 40 along y = 20, and returns the least friction that it
 // met.
 fn drag_east(edit glaze: Glaze, steps: Int = 100) -> F64 {
@@ -56,4 +67,12 @@ test "a trail off the side of the scene doesn't come back on the other side" {
   glaze.add_trail(vec2(79.5, 20.0), vec2(79.5, 30.0), edit trail)
   expect glaze.coats_at(vec2(79.5, 20.5)) == 1
   expect glaze.coats_at(vec2(0.5, 21.5)) == 0
+}
+
+test "a lane that the tests coat is just what so many fish would leave" {
+  passes = each(0, 1, 9)
+  var dragged = Glaze.new(), coated = Glaze.new()
+  for _ in 0..passes { _ = drag_east(edit dragged, 30) }
+  coat(edit coated, Rect(8.0, 18.0, 38.0, 22.0), passes)
+  expect coated == dragged
 }

@@ -2,38 +2,26 @@ import math { pi }
 import random { Rng }
 import vectors { vec2 }
 import ./body { Body }
+import ./dock { Rect }
 import ./knocks { Knock, Motion }
 import ./porter { Porter, Strength }
+import ./tuna { lying }
 
 // ## Slides and trails
 
 // A fish of 80 kg that faces the north curb, on a lane that earlier fish have glazed.
 fn facing_the_curb(earlier_fish: Int) -> Shift {
-  var morning = shift_with([lying(:five, 40.0, 30.0, -pi / 2.0)])
-  morning.lots[0].body.kilos = 80
-  for _ in 0..earlier_fish {
-    for y in 6..38 {
-      glaze_over(edit morning, vec2(40.0, F64(y)), vec2(40.0, F64(y + 1)))
-    }
-  }
-
+  var morning = shift_with([lying(:five, 40.0, 30.0, -pi / 2.0, kilos: 80)])
+  glaze.coat(edit morning.glaze, Rect(38.0, 4.0, 42.0, 36.0), earlier_fish)
   morning
 }
 
 // Has the porter push the fish of `lot` from the west, and returns its body once it has stopped.
-// It's the only fish left, and lies in the open on a lane with at least this many coats.
+// It's the only fish left, and lies in the open on a floor with this many coats.
 fn outcome(fish: Tuna, player: Porter, coats: Int, lot: Size = 0) -> Body {
-  var morning = cleared_dock(), trail = copy no_trail
+  var morning = cleared_dock()
   morning.lots[lot] = fish
-  for x in 5..74 {
-    for y in 19..25 {
-      square = vec2(F64(x), F64(y)) + 0.5
-      while morning.glaze.coats_at(square) < coats {
-        morning.glaze.add_trail(square, vec2(0.0, 0.0), edit trail)
-      }
-    }
-  }
-
+  glaze.coat(edit morning.glaze, dock.floor, coats)
   morning.push(player.line_up(morning.lots) else panic("the fish is in reach"))
   while morning.lots[lot].status is :on_dock and not morning.lots[lot].body.is_at_rest() {
     morning.step()
@@ -47,8 +35,8 @@ test "weight, the point of the push and glaze decide a whole slide, and nothing 
   strength: Strength,
   tilt: i8,
 ) {
-  var fish = lying(:one, 15.0, 22.0, pi / 2.0 + F64(tilt) / 256.0), player = Porter.new()
-  fish.body.kilos = kilos
+  fish = lying(:one, 15.0, 22.0, pi / 2.0 + F64(tilt) / 256.0, kilos)
+  var player = Porter.new()
   player.strength = strength
   slid = outcome(fish, player, 0)
   expect slid.heading == fish.body.heading and slid.middle.y == 22.0 and slid.middle.x > 15.0
@@ -65,12 +53,7 @@ test "weight, the point of the push and glaze decide a whole slide, and nothing 
 
 test "on a glazed lane, the same shove shoots through the bay and into the harbor" {
   var morning = shift_with([lying(:three, 44.0, 10.0)])
-  for _ in 0..3 {
-    for x in 40..70 {
-      glaze_over(edit morning, vec2(F64(x), 10.0), vec2(F64(x + 1), 10.0))
-    }
-  }
-
+  glaze.coat(edit morning.glaze, Rect(38.0, 8.0, 68.0, 12.0), 3)
   shove(edit morning, 0, east, 39.0)
   expect morning.tally() == Tally { delivered: 0, bruised: 0, sunk: 1, left_behind: 0, to_go: 39 }
 }
@@ -95,9 +78,10 @@ test "a lane is glazed to its very end, whether that's the harbor or a bay" {
 }
 
 test "a fish that's knocked away by another leaves no holes in its trail" {
-  var morning =
-    shift_with([lying(:one, 40.0 + F64(each(0..4)) / 10.0, 25.0), lying(:one, 52.8, 25.0)])
-  morning.lots[0].body.kilos = 80
+  var morning = shift_with([
+    lying(:one, 40.0 + F64(each(0..4)) / 10.0, 25.0, kilos: 80),
+    lying(:one, 52.8, 25.0),
+  ])
   strike(edit morning, 0, east, 47.0)
   while morning.lots[1].body.middle.x < 55.0 { morning.step() }
   expect [50.5, 51.5, 52.5].map(x => morning.glaze.coats_at(vec2(x, 25.5))) == [1, 1, 1]
@@ -242,10 +226,12 @@ test "a tail that's swung into another fish bruises both if it's fast, and neith
 }
 
 test "a spinning fish that clips a resting one partway through a step bruises both" {
-  var morning = shift_with([lying(:one, 50.0, 24.0, 3.805), lying(:one, 43.68, 15.55, 4.067)])
-  morning.lots[0].body.kilos = 196
+  var morning = shift_with([
+    lying(:one, 50.0, 24.0, 3.805, kilos: 196),
+    lying(:one, 43.68, 15.55, 4.067, kilos: 178),
+  ])
   edit spinner = morning.lots[1].body
-  spinner = Body { ..spinner, kilos: 178, velocity: vec2(5.17, 15.68), spin: -4.93 }
+  spinner = Body { ..spinner, velocity: vec2(5.17, 15.68), spin: -4.93 }
   wait(edit morning, 3)
   expect morning.tally().bruised == 0
   morning.step()

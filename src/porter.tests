@@ -2,11 +2,7 @@ import random
 import ./body { Body }
 import ./collisions
 import ./glaze
-import ./tuna { Status }
-
-fn lying(x: F64, y: F64, status: Status = :on_dock) -> Tuna {
-  Tuna { bay: :one, body: Body { kilos: 200, middle: vec2(x, y) }, status }
-}
+import ./tuna { Status, lying }
 
 fn hold(edit player: Porter, direction: Direction, beats: Int, beats_per_repeat: Int = 1) {
   for beat in 0..beats {
@@ -87,22 +83,25 @@ test "the porter stops on the rim, a pace beyond any fish" {
 }
 
 test "the pole goes to the nearest fish that's on the dock, and pushes it away" {
-  lots = [lying(9.0, 22.0, each(:waiting, :delivered, :sunk)), lying(16.0, 22.0), lying(8.0, 17.0)]
+  elsewhere = Tuna { ..lying(:one, 9.0, 22.0), status: each(:waiting, :delivered, :sunk) }
+  lots = [elsewhere, lying(:one, 16.0, 22.0), lying(:one, 8.0, 17.0)]
   expect Porter.new().line_up(lots)
     == Push { lot: 2, point: vec2(8.0, 17.0), direction: vec2(0.0, -1.0), speed: 22.0 }
 }
 
 test "the aim switches to the tail and back" {
+  lots = [lying(:one, 16.0, 22.0, kilos: 200)]  // It's 10 paces long.
   var player = Porter.new()
   player.switch_aim()
-  expect player.line_up([lying(16.0, 22.0)])?.point == vec2(12.0, 22.0)
+  expect player.line_up(lots)?.point == vec2(12.0, 22.0)
   player.switch_aim()
-  expect player.line_up([lying(16.0, 22.0)])?.point == vec2(16.0, 22.0)
+  expect player.line_up(lots)?.point == vec2(16.0, 22.0)
 }
 
 test "a porter who stands beside a tail spins that fish, and not one whose middle is nearer" {
   // The first fish's tail is two paces off. The second's is farther, or out of reach.
-  lots = [lying(36.0, 23.0), each(lying(28.0, 17.5), lying(23.95, 22.0))]
+  (x, y) = each((28.0, 17.5), (23.95, 22.0))
+  lots = [lying(:one, 36.0, 23.0, kilos: 200), lying(:one, x, y, kilos: 200)]
   player = Porter { position: vec2(30.0, 22.0), aim: :tail }
   expect player.line_up(lots)?.point == vec2(32.0, 23.0)
 }
@@ -114,9 +113,8 @@ test "in any crowd, the pole goes to the nearest middle or tail that it can reac
   var rng = random.new(seed)
   player = Porter { position: vec2(30.0, 22.0), aim }
   lots = List.filled_by(4, _ => {
-    var fish = lying(18.0 + rng.float() * 24.0, 10.0 + rng.float() * 24.0)
-    fish.body.heading = F64(rng.below(360)).to_radians()
-    fish
+    (x, y) = (18.0 + rng.float() * 24.0, 10.0 + rng.float() * 24.0)
+    lying(:one, x, y, F64(rng.below(360)).to_radians(), kilos: 200)
   })
 
   push = player.line_up(lots)
@@ -130,16 +128,16 @@ test "in any crowd, the pole goes to the nearest middle or tail that it can reac
 
 test "there's no push with no fish, one out of reach, or one underfoot" {
   expect Porter.new().line_up([]) is none
-  expect Porter.new().line_up([lying(18.0, 22.0)]) is not none
-  expect Porter.new().line_up([lying(18.1, 22.0)]) is none
-  expect Porter.new().line_up([lying(8.0, 22.0)]) is none
+  expect Porter.new().line_up([lying(:one, 18.0, 22.0)]) is not none
+  expect Porter.new().line_up([lying(:one, 18.1, 22.0)]) is none
+  expect Porter.new().line_up([lying(:one, 8.0, 22.0)]) is none
 }
 
 test "a fish on the very corner of the dock can be pushed back in" {
   var player = Porter.new()
   hold(edit player, :east, 100)
   hold(edit player, :south, 100)
-  expect player.line_up([lying(74.0, 38.0)]) is some(push)
+  expect player.line_up([lying(:one, 74.0, 38.0)]) is some(push)
     and push.direction.x < 0.0
     and push.direction.y < 0.0
 }
@@ -187,20 +185,18 @@ test "a fish that's wedged against the curbs or a cart, or on the brink, can be 
     vec2(0.0, 0.0)
   }
 
-  var fish = lying(x - back.x, y - back.y)
-  fish.body.kilos = each(body.min_kilos, body.max_kilos)
-  fish.body.heading = F64(each(0..12) * 30).to_radians()
+  (kilos, heading) = (each(body.min_kilos, body.max_kilos), F64(each(0..12) * 30).to_radians())
+  var fish = lying(:one, x - back.x, y - back.y, heading, kilos)
   collisions.bounce_off_solids(edit fish.body, dock.Bay.all)
   fish.body.middle += back
   expect can_be_pushed_into_the_open(fish)
 }
 
 test "the weakest push is a small nudge, even for the lightest fish on the thickest glaze" {
-  var player = Porter.new(), ice = glaze.Glaze.new(), trail = copy glaze.no_trail
-  var fish = lying(16.0, 22.0)
-  fish.body.kilos = body.min_kilos
+  var player = Porter.new(), ice = glaze.Glaze.new()
+  var fish = lying(:one, 16.0, 22.0, kilos: body.min_kilos)
   player.strength = 1
-  for _ in 0..glaze.max_coats { ice.add_trail(fish.body.middle, vec2(0.0, 0.0), edit trail) }
+  glaze.coat(edit ice, dock.floor, glaze.max_coats)
 
   push = player.line_up([fish]) else panic("the fish is in reach")
   fish.body.push(push.point, push.direction, push.speed)

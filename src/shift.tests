@@ -2,15 +2,12 @@
 import vectors { vec2 }
 import ./body { Body }
 import ./porter { Aim, Porter, Strength }
+import ./tuna { lying }
 
 const east: Vector = vec2(1.0, 0.0)
 const north: Vector = vec2(0.0, -1.0)
 
 // ## Mornings to start from
-
-fn lying(bay: Bay, x: F64, y: F64, heading: F64 = 0.0) -> Tuna {
-  Tuna { bay, body: Body { kilos: 160, middle: vec2(x, y), heading }, status: :on_dock }
-}
 
 // A new shift whose first lots are already out on the dock.
 fn shift_with(placed: [Tuna]) -> Shift {
@@ -87,11 +84,6 @@ fn teeter(edit morning: Shift, lot: Size, y: F64 = 22.0) {
 pub fn sink(edit morning: Shift, lot: Size) {
   teeter(edit morning, lot)
   morning.step()
-}
-
-fn glaze_over(edit morning: Shift, from: Vector, to: Vector) {
-  var trail = copy no_trail
-  morning.glaze.add_trail(from, to, edit trail)
 }
 
 // Tips the fish on the middle mark into the harbor, and returns the lots that come out in its

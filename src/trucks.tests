@@ -1,5 +1,6 @@
 import vectors { vec2 }
 import ./body { Body }
+import ./tuna { lying }
 
 // ## When a truck leaves
 

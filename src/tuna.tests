@@ -1,5 +1,10 @@
 import vectors { vec2 }
 
+// A fish at rest on the dock, for the tests of any module.
+pub fn lying(bay: Bay, x: F64, y: F64, heading: F64 = 0.0, kilos: body.Kilos = 160) -> Tuna {
+  Tuna { bay, body: Body { kilos, middle: vec2(x, y), heading }, status: :on_dock }
+}
+
 // This fish is 10 paces long and 4 wide. Bay 3 runs from (56, 6) to (72, 14).
 fn at(x: F64, y: F64) -> Body { Body { kilos: 200, middle: vec2(x, y) } }
 
