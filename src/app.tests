@@ -45,22 +45,25 @@ test "the same moves on the same catch always do the same thing" {
 
 test "a fish that's spun off its mark doesn't have the next one set down in its sweep" {
   var game = started(1)
-  act_on(edit game, Whim { fish: 2, east: -2, south: -4, aim: :tail, strength: 9, beats: 0 })
+  act_on(edit game, Whim { fish: 2, east: -2, south: -4, aim: :tail, strength: 9 })
   wait(edit game, 5 * beats_per_second)
   expect game.shift.tally().bruised == 0
 
   // It stops with one end over the mark, so the next comes out once it has been shoved on.
   expect game.shift.lots[2].body.outline().any(corner => corner.y < 32.0)
-  act_on(edit game, Whim { fish: 2, east: -4, south: 1, aim: :middle, strength: 9, beats: 0 })
+  act_on(edit game, Whim { fish: 2, east: -4, south: 1, aim: :middle, strength: 9 })
   wait(edit game, 5 * beats_per_second)
   expect game.shift.lots[3].status is :on_dock and not game.shift.lots[3].is_bruised
 }
 
-fn check_wild_play(seed: u64, whims: [Whim]) {
+// A push, and then a wait that may be too short for anything to stop.
+data Turn { whim: Whim, beats: u8 }
+
+fn check_wild_play(seed: u64, turns: [Turn]) {
   var game = started(seed)
-  for whim in whims {
+  for Turn { whim, beats } in turns {
     act_on(edit game, whim)
-    for _ in 0..=whim.beats % 32 {
+    for _ in 0..=beats % 32 {
       game.beat()
       for fish in game.shift.lots.filter(lot => lot.status is :on_dock) {
         expect dock.floor.has(fish.body.middle) and fish.body.velocity.length() < 60.0
@@ -85,21 +88,23 @@ fn check_wild_play(seed: u64, whims: [Whim]) {
 
 test "in wild play, fish stay out of the curbs and carts, and come to rest apart" (
   seed: u64,
-  whims: [Whim; 20],
+  turns: [Turn; 20],
 ) {
-  check_wild_play(seed, whims)
+  check_wild_play(seed, turns)
 }
 
 test "the same holds for a long, hard morning that crowds the dock" {
   set_time_limit(120s)
   seed = u64(each(1..=4))
   var rng = random.new(seed)
-  check_wild_play(seed, List.filled_by(150, _ => Whim {
-    fish: u8(rng.below(256)),
-    east: rng.between(-6, 3),
-    south: rng.between(-3, 6),
-    aim: if rng.chance(0.2) { :tail } else { :middle },
-    strength: rng.between(5, 9),
+  check_wild_play(seed, List.filled_by(150, _ => Turn {
+    whim: Whim {
+      fish: u8(rng.below(256)),
+      east: rng.between(-6, 3),
+      south: rng.between(-3, 6),
+      aim: if rng.chance(0.2) { :tail } else { :middle },
+      strength: rng.between(5, 9),
+    },
     beats: u8(rng.below(16)),
   }))
 }

@@ -175,8 +175,8 @@ pub fn play_carefully(edit game: App) {
 
 pub type Offset = Int where -6 <= it <= 6
 
-// A push at some fish from near it, and then a wait that may be too short for anything to stop.
-pub data Whim { fish: u8, east: Offset, south: Offset, aim: Aim, strength: Strength, beats: u8 }
+// A push at some fish from near it.
+pub data Whim { fish: u8, east: Offset, south: Offset, aim: Aim, strength: Strength }
 
 pub fn act_on(edit game: App, whim: Whim) {
   on_dock = game.shift.lots.filter(fish => fish.status is :on_dock)
@@ -208,7 +208,7 @@ pub fn mixed_morning() -> App {
   var game = started(1)
   while game.shift.tally().delivered < 7 { work_on_first(edit game) }
   for fish in 0..100 {
-    whim = Whim { fish: u8(fish), east: -4, south: -1, aim: :middle, strength: 9, beats: 0 }
+    whim = Whim { fish: u8(fish), east: -4, south: -1, aim: :middle, strength: 9 }
     act_on(edit game, whim)
     wait_for_calm(edit game)
     tally = game.shift.tally()

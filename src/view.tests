@@ -1,4 +1,5 @@
 import vectors { vec2 }
+import ./app { Interruption }
 import ./pay
 import ./players
 import ./dock { Vector }
@@ -51,6 +52,38 @@ fn Sitting.hold(edit self, key: Str) {
   for _ in 0..4 {
     @press(key)
     @wait(1)
+  }
+}
+
+// On the morning of seed 1, this steps four paces north, and shoves the 83 kg fish for bay 4
+// between the carts of bays 4 and 5. The steps zigzag so as not to start a run.
+fn Sitting.shoot_at_the_harbor(edit self) { @press("wawdwawd9 ") }
+
+fn Sitting.sink_first_fish(edit self) {
+  @shoot_at_the_harbor()
+  @wait(40)
+}
+
+// Keeps the game waiting, and comes back to it. `keys` are pressed as the wait starts.
+fn Sitting.sit_out(edit self, interruption: Interruption, milliseconds: Int, keys: Str = "") {
+  match interruption {
+    :pause => {
+      @press("p")
+      @press(keys)
+      expect @screen().contains("Paused")
+      @wait_ms(milliseconds)
+      @press(each("p", "\r"))
+    }
+    :small_window => {
+      @session.resize(each((79, 24), (60, 20)))
+      @press(keys)
+      expect @screen().contains("Enlarge")
+      @wait_ms(milliseconds)
+      @session.resize((80, 24))
+    }
+
+    // A suspended program gets no keys, and sees only that its clock has jumped.
+    :stall => @session.advance(300ms + Duration.from_ms(milliseconds))
   }
 }
 
@@ -173,10 +206,7 @@ test "a tap just after a pause, or a spell in a small window, is one pace" {
   var sitting = at_work()
   taps = each(1, 2)
   sitting.press("d".repeat(taps))
-  is_paused = each(true, false)
-  if is_paused { sitting.press("p") } else { sitting.session.resize((79, 24)) }
-  sitting.wait(25)
-  if is_paused { sitting.press("p") } else { sitting.session.resize((80, 24)) }
+  sitting.sit_out(each(:pause, :small_window), 1000)
   sitting.press("d")
   sitting.wait(25)
   expect sitting.game.porter.position == vec2(8.0 + F64(taps + 1), 22.0)
@@ -186,24 +216,18 @@ test "a pause, or a spell in a small window, ends a run" {
   var sitting = at_work()
   sitting.hold("d")
   stopped_at = copy sitting.game.porter.position
-  is_paused = each(true, false)
-  if is_paused { sitting.press("p") } else { sitting.session.resize((60, 20)) }
-  expect sitting.screen().contains(if is_paused { "Paused" } else { "Enlarge" })
-  sitting.wait(25)
-  if is_paused { sitting.press("\r") } else { sitting.session.resize((80, 24)) }
+  sitting.sit_out(each(:pause, :small_window), 1000)
   sitting.wait(25)
   expect sitting.game.porter.position == stopped_at
   sitting.tap("d")
   expect sitting.game.porter.position == stopped_at + vec2(1.0, 0.0)
 }
 
-// A suspended program, as after Ctrl-Z, sees only that its clock has jumped.
-type Wait = pause | small_window | suspended
 type Count = Int where 0 <= it <= 6
 type Milliseconds = Int where 0 <= it <= 150
 
 test "however the game has waited, I stand still until I press a direction, which is one pace" (
-  wait: Wait,
+  interruption: Interruption,
   direction: Direction,
   presses: Count,
   gap: Milliseconds,
@@ -218,15 +242,7 @@ test "however the game has waited, I stand still until I press a direction, whic
   }
 
   stopped_at = copy sitting.game.porter.position
-  if wait is :suspended {
-    sitting.session.advance(300ms + Duration.from_ms(length))
-  } else {
-    if wait is :pause { sitting.press("p") } else { sitting.session.resize((60, 20)) }
-    sitting.press(each("", key))  // It may still be held.
-    sitting.wait_ms(length)
-    if wait is :pause { sitting.press("p") } else { sitting.session.resize((80, 24)) }
-  }
-
+  sitting.sit_out(interruption, length, keys: each("", key))  // It may still be held.
   _ = sitting.screen()
   sitting.wait(each(0, 5))
   expect sitting.game.porter.position == stopped_at
@@ -336,8 +352,7 @@ test "a fish that clips another bruises both if it's fast, and neither if it's s
 
 test "a splash is announced and tallied, and then the keys are shown again" {
   var sitting = at_work()
-  sitting.press("wawdwawd9 ")  // This goes between the carts of bays 4 and 5.
-  sitting.wait(40)
+  sitting.sink_first_fish()
   expect sitting.screen().contains("Splash! Buyer 4's") and sitting.screen().contains("Harbor 1")
   expect sitting.line(1).contains("Pay -83 ")
   sitting.wait(50)
@@ -455,8 +470,7 @@ test "the pause lists C, which does nothing there" {
 
 test "G lifts the charge, and the buyer and the gaffs left are news for two seconds" {
   var sitting = at_work()
-  sitting.press("wawdwawd9 ")
-  sitting.wait(40)
+  sitting.sink_first_fish()
   sitting.press(each("g", "G"))
   expect sitting.line(0).ends_with(" Bruised 1  Harbor 0  Left behind 0  To go 40")
   expect sitting.line(1).contains("Pay 0 ")
@@ -547,8 +561,7 @@ test "G uses no gaff if the harbor is empty, and does nothing in a pause" {
   var sitting = at_work()
   sitting.press("g")
   expect sitting.line(23) == "There's no fish to gaff."
-  sitting.press("wawdwawd9 ")
-  sitting.wait(40)
+  sitting.sink_first_fish()
   sitting.press("p")
   held = copy sitting.game
   sitting.press("g")
@@ -606,8 +619,7 @@ test "one q quits from the briefing and from the final tally" {
 
 test "the trucks can be sent off early, and the next morning starts afresh" {
   var sitting = at_work()
-  sitting.press("wawdwawd9 ")
-  sitting.wait(40)
+  sitting.sink_first_fish()
   sitting.press("cpt")
   for line in [
     "Correct deliveries    0",
@@ -650,8 +662,7 @@ test "the final tally shows whole, with a row for each buyer, the pay and the be
 
 test "the best can be below zero, until a morning beats it, however that ends" {
   var sitting = at_work()
-  sitting.press("wawdwawd9 ")
-  sitting.wait(40)
+  sitting.sink_first_fish()
   sitting.press("pt")
   expect sitting.dialog()[10..12] == ["Total pay -83", "Best morning -83"]
 
@@ -683,7 +694,8 @@ test "each buyer's row has that buyer's own counts, tip and pay" {
 
 test "once the trucks are sent off, a fish that was bound for the harbor changes nothing" {
   var sitting = at_work()
-  sitting.press("wawdwawd9 pt")
+  sitting.shoot_at_the_harbor()
+  sitting.press("pt")
   (held, shown) = (copy sitting.game.shift, sitting.screen())
   sitting.press(each("", " ", "p", "t"))
   sitting.wait(60)
@@ -725,7 +737,7 @@ test "the main clock's time is red for its truck's last minute" {
 
 test "a fish is in the wrong bay only while that bay is there" {
   var sitting = at_work(five_due_first)
-  whim = players.Whim { fish: 2, east: -6, south: -1, aim: :middle, strength: 9, beats: 0 }
+  whim = players.Whim { fish: 2, east: -6, south: -1, aim: :middle, strength: 9 }
   players.act_on(edit sitting.game, whim)
   players.wait_for_calm(edit sitting.game)
   players.go_to(edit sitting.game, vec2(35.0, 34.0))
