@@ -25,7 +25,8 @@ test "three gaffs bring back the last three to fall in, and a fourth changes not
   for lot in 0..4 { sink(edit morning, lot) }
   expect morning.pay() == -560
   for (gaffs_left, total) in [(2, -420), (1, -220), (0, -100)] {
-    expect morning.gaff() == :gaffed(:three, gaffs_left, false) and morning.pay() == total
+    expect morning.gaff() == :gaffed(:three, gaffs_left, has_passed_over: false)
+    expect morning.pay() == total
   }
 
   before = copy morning
@@ -50,7 +51,8 @@ test "the gaff passes over a fish whose truck has left" {
   sink(edit morning, 0)
   sink(edit morning, 39)
   closed = morning.account(:five)
-  expect morning.gaff() == :gaffed(:one, 2, true) and morning.account(:five) == closed
+  expect morning.gaff() == :gaffed(:one, gaffs_left: 2, has_passed_over: true)
+  expect morning.account(:five) == closed
   expect morning.gaff() is :trucks_gone and morning.gaffs_left == 2 and morning.pay() == -160
 }
 
@@ -69,7 +71,8 @@ test "the gaff reports that it passed over a truck's last fish, if it took an ea
   for lot in lots { sink(edit morning, lot) }
   expect morning.pay() == 860 and morning.open_bays() == [:one, :two, :three, :four]
   expect morning.account(:five).tip == 0 and morning.account(:five).left_behind == 0
-  expect morning.gaff() == :gaffed(:one, 2, has_passed_over) and morning.pay() == 960
+  expect morning.gaff() == :gaffed(:one, gaffs_left: 2, has_passed_over: has_passed_over)
+  expect morning.pay() == 960
 }
 
 // A fish falls in during a step of its own, or during the same one as the next fish.
@@ -101,7 +104,7 @@ test "in any harbor, the gaff reports that it passed over a fish just if a later
     }
 
     bay = morning.lots[harbor.remove(taken).1].bay
-    expect gaffing == :gaffed(bay, gaffs_left, taken < harbor.size)
+    expect gaffing == :gaffed(bay, gaffs_left, has_passed_over: taken < harbor.size)
   }
 }
 
@@ -112,7 +115,8 @@ test "a gaffed fish is to go again, with its charge lifted, and earns half" {
   sink(edit morning, 0)
   expect morning.pay() == -161
   expect morning.tally() == Tally { delivered: 0, bruised: 0, sunk: 1, left_behind: 0, to_go: 39 }
-  expect morning.gaff() == :gaffed(:three, 2, false) and morning.pay() == 0
+  expect morning.gaff() == :gaffed(:three, gaffs_left: 2, has_passed_over: false)
+  expect morning.pay() == 0
   expect morning.tally() == Tally { delivered: 0, bruised: 1, sunk: 0, left_behind: 0, to_go: 40 }
   deliver(edit morning, 0)
   expect morning.pay() == 80
@@ -124,7 +128,7 @@ test "a fish can fall in and be gaffed again, and is still just one bruised fish
   _ = morning.gaff()
   sink(edit morning, 0)
   expect morning.pay() == -161 and morning.tally().sunk == 1 and morning.tally().bruised == 1
-  expect morning.gaff() == :gaffed(:three, 1, false)
+  expect morning.gaff() == :gaffed(:three, gaffs_left: 1, has_passed_over: false)
   expect morning.pay() == 0 and morning.tally().bruised == 1
 }
 
@@ -134,7 +138,8 @@ test "a gaffed fish waits for room and for the call, and then comes out first, b
   wait(edit morning, 3)
   expect morning.lots.filter_map(fish => fish.place()) == auction.marks
   _ = calls_after(edit morning, 4)
-  expect morning.gaff() == :gaffed(:two, 2, false) and morning.call == :four
+  expect morning.gaff() == :gaffed(:two, gaffs_left: 2, has_passed_over: false)
+  expect morning.call == :four
   expect clear_a_mark(edit morning).map(lot => morning.lots[lot].bay) == [:four]
   expect calls_after(edit morning, 2) == [:five, none]
   expect clear_a_mark(edit morning) == [0]
@@ -155,7 +160,7 @@ test "a gaffed fish counts toward its truck's tip" {
 test "a fish that's gaffed in its truck's last hundredth is left behind, with no charge" {
   var morning = timed_shift(23_998)
   sink(edit morning, 39)
-  expect morning.gaff() == :gaffed(:five, 2, false)
+  expect morning.gaff() == :gaffed(:five, gaffs_left: 2, has_passed_over: false)
   morning.step()
   expect morning.account(:five)
     == Account { delivered: 0, bruised: 1, sunk: 0, left_behind: 8, tip: 0, pay: 0 }
@@ -166,7 +171,7 @@ test "a gaffed fish that's knocked as it comes out is sped by its old trail" {
   morning.lots[0] = lying(:one, 16.0, 13.0)
   morning.lots[1] = lying(:one, 50.0, 25.0)  // This one keeps the truck here.
   shove(edit morning, 0, east, 80.0)
-  expect morning.gaff() == :gaffed(:one, 2, false)
+  expect morning.gaff() == :gaffed(:one, gaffs_left: 2, has_passed_over: false)
   morning.step()
   morning.lots[0].body.velocity = east * 15.0
   expected = stop_with_no_trail(morning.lots[0].body, morning.glaze)

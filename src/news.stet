@@ -8,7 +8,10 @@ pub type Kind =
   | bruised(Tuna)
   | sunk(Tuna)
   | gaff(Gaffing)
-  | truck_left(Bay, Account)
+  | truck_left(Bay, Outcome)
+
+// How a buyer's morning ended.
+pub type Outcome = left_behind(fish: Size) | tipped(coins: Int) | no_tip
 
 // `age` is in beats.
 pub data Event { kind: Kind, age: Size = 0 }
@@ -35,17 +38,22 @@ fn change(before: Tuna, after: Tuna) -> Kind? {
 }
 
 pub fn departures(were_open: [Bay], morning: Shift) -> List<Event> {
-  were_open
-    .filter(bay => morning.truck(bay).has_left)
-    .map(bay => { Event { kind: :truck_left(bay, morning.account(bay)) } })
+  were_open.filter(bay => morning.truck(bay).has_left).map(bay => {
+    Event { kind: :truck_left(bay, outcome_of(morning.account(bay))) }
+  })
+}
+
+fn outcome_of(account: Account) -> Outcome {
+  if account.left_behind > 0 { return :left_behind(account.left_behind) }
+  if account.tip > 0 { :tipped(account.tip) } else { :no_tip }
 }
 
 // Names every truck that has just left, and then gives the latest other news if there's room.
 pub fn summary(recent: [Event], columns: Size) -> Text? {
-  of_fish =
+  other_news =
     recent.last_where(event => event.kind is not :truck_left(_, _)).map(event => event.headline())
-  of_trucks = truck_news(recent) else return of_fish
-  if of_fish is some(latest) and of_trucks.size + 2 + latest.size <= columns {
+  of_trucks = truck_news(recent) else return other_news
+  if other_news is some(latest) and of_trucks.size + 2 + latest.size <= columns {
     return "{of_trucks}  {latest}"
   }
 
@@ -54,18 +62,15 @@ pub fn summary(recent: [Event], columns: Size) -> Text? {
 
 // All five can leave together, and this is brief enough that they still fit on a line.
 fn truck_news(recent: [Event]) -> Text? {
-  gone = recent.filter(event => event.kind is :truck_left(_, _))
-  if gone.size <= 1 { return gone.first().map(event => event.headline()) }
-  notes = gone.filter_map(event => {
-    if event.kind is :truck_left(bay, account) { "{bay.number}: {outcome(account)}" } else { none }
+  gone = recent.filter_map(event => {
+    if event.kind is :truck_left(bay, outcome) { (bay, outcome) } else { none }
   })
 
-  "Trucks gone! " + notes.join(", ")
-}
-
-fn outcome(account: Account) -> Text {
-  if account.left_behind > 0 { return "{account.left_behind} behind" }
-  if account.tip > 0 { "tip {account.tip}" } else { "no tip" }
+  match gone {
+    [] => none
+    [(bay, outcome)] => truck_headline(bay, outcome)
+    else => "Trucks gone! " + gone.map(((bay, outcome)) => truck_note(bay, outcome)).join(", ")
+  }
 }
 
 fn Event.headline(self) -> Text {
@@ -73,22 +78,39 @@ fn Event.headline(self) -> Text {
     :delivered(fish) => "Delivered! Buyer {fish.bay.number} hauls it aboard."
     :bruised(fish) => "Thud! Buyer {fish.bay.number}'s tuna is bruised."
     :sunk(fish) => "Splash! Buyer {fish.bay.number}'s tuna goes back to sea."
-    :gaff(:gaffed(bay, gaffs_left, has_passed_over)) => {
-      taken = if has_passed_over {
-        "Skipped a fish, gaffed buyer {bay.number}'s!"
-      } else {
-        "Gaffed buyer {bay.number}'s tuna!"
-      }
+    :gaff(gaffing) => gaff_headline(gaffing)
+    :truck_left(bay, outcome) => truck_headline(bay, outcome)
+  }
+}
 
-      "{taken} {gaffs_left.with_noun("gaff", "gaffs")} left."
+fn gaff_headline(gaffing: Gaffing) -> Text {
+  match gaffing {
+    :gaffed(bay, gaffs_left, has_passed_over) => {
+      left = "{gaffs_left.with_noun("gaff", "gaffs")} left."
+      if has_passed_over {
+        "Skipped a fish, gaffed buyer {bay.number}'s! {left}"
+      } else {
+        "Gaffed buyer {bay.number}'s tuna! {left}"
+      }
     }
-    :gaff(:no_gaff_left) => "No gaff is left this morning."
-    :gaff(:harbor_empty) => "There's no fish to gaff."
-    :gaff(:trucks_gone) => "No fish to gaff: its truck has left."
-    :truck_left(bay, account) if account.left_behind > 0 =>
-      "Truck {bay.number} leaves {account.left_behind} fish behind."
-    :truck_left(bay, account) if account.tip > 0 =>
-      "Truck {bay.number} leaves, and tips {account.tip}."
-    :truck_left(bay, _) => "Truck {bay.number} leaves, with no tip."
+    :no_gaff_left => "No gaff is left this morning."
+    :harbor_empty => "There's no fish to gaff."
+    :trucks_gone => "No fish to gaff: its truck has left."
+  }
+}
+
+fn truck_headline(bay: Bay, outcome: Outcome) -> Text {
+  match outcome {
+    :left_behind(fish) => "Truck {bay.number} leaves {fish} fish behind."
+    :tipped(coins) => "Truck {bay.number} leaves, and tips {coins}."
+    :no_tip => "Truck {bay.number} leaves, with no tip."
+  }
+}
+
+fn truck_note(bay: Bay, outcome: Outcome) -> Text {
+  match outcome {
+    :left_behind(fish) => "{bay.number}: {fish} behind"
+    :tipped(coins) => "{bay.number}: tip {coins}"
+    :no_tip => "{bay.number}: no tip"
   }
 }

@@ -31,7 +31,7 @@ fn fish_for(bay: Bay) -> Tuna { Tuna { ..sound, bay } }
 fn departure(bay: Bay, tip: Int = 0, left_behind: Size = 0) -> Event {
   delivered = 8 - left_behind
   account = Account { delivered, bruised: 0, sunk: 0, left_behind, tip, pay: 0 }
-  Event { kind: :truck_left(bay, account) }
+  Event { kind: :truck_left(bay, outcome_of(account)) }
 }
 
 test "a truck is named with its tip, or how many it left behind" {
@@ -68,8 +68,9 @@ fn news_of(gaffing: Gaffing) -> Text? { summary([Event { kind: :gaff(gaffing) }]
 test "the news of G has the buyer and the gaffs left, and says if a fish was skipped" {
   bay = each(Bay.all)
   (gaffs_left, left) = each((2, "2 gaffs left."), (1, "1 gaff left."), (0, "0 gaffs left."))
-  expect news_of(:gaffed(bay, gaffs_left, false)) == "Gaffed buyer {bay.number}'s tuna! {left}"
-  expect news_of(:gaffed(bay, gaffs_left, true))
+  expect news_of(:gaffed(bay, gaffs_left, has_passed_over: false))
+    == "Gaffed buyer {bay.number}'s tuna! {left}"
+  expect news_of(:gaffed(bay, gaffs_left, has_passed_over: true))
     == "Skipped a fish, gaffed buyer {bay.number}'s! {left}"
 }
 
@@ -87,14 +88,22 @@ test "a truck whose last fish fell in is named with no tip, beside the news of G
 
   var morning = shift.with_seven_delivered(0)
   shift.sink(edit morning, 39)
-  recent = departures(Bay.all, morning) + [Event { kind: :gaff(:gaffed(:one, 2, has_passed_over)) }]
+  recent = departures(Bay.all, morning)
+    + [Event { kind: :gaff(:gaffed(:one, gaffs_left: 2, has_passed_over: has_passed_over)) }]
   expect summary(recent, 80) == "Truck 5 leaves, with no tip.  {of_gaff}"
 }
 
 test "any news of the gaff shows beside that of one truck or two" {
   trucks = Bay.all[..each(1, 2)].map(bay => departure(bay, tip: 1438))
   latest = Event {
-    kind: :gaff(each(:gaffed(:three, 2, false), :no_gaff_left, :harbor_empty, :trucks_gone)),
+    kind: :gaff(
+      each(
+        :gaffed(:three, gaffs_left: 2, has_passed_over: false),
+        :no_gaff_left,
+        :harbor_empty,
+        :trucks_gone,
+      )
+    ),
   }
 
   line = summary(trucks + [latest], 80) else panic("there's news")
@@ -103,6 +112,6 @@ test "any news of the gaff shows beside that of one truck or two" {
 
 test "the news that G passed over a fish shows beside any news of one truck" {
   truck = each(departure(:five), departure(:five, tip: 1438), departure(:five, left_behind: 8))
-  latest = Event { kind: :gaff(:gaffed(:one, each(0..=2), true)) }
+  latest = Event { kind: :gaff(:gaffed(:one, gaffs_left: each(0..=2), has_passed_over: true)) }
   expect summary([truck, latest], 80) == "{truck.headline()}  {latest.headline()}"
 }
