@@ -4,6 +4,7 @@ import ./glaze
 import ./news { Event }
 import ./porter { Porter }
 import ./shift { Shift }
+import ./steps { steps_per_second }
 
 const beats_per_second = 25
 
@@ -126,7 +127,7 @@ pub fn App.beat(edit self) {
 
   before = @shift.lots
   were_open = @shift.open_bays()
-  for _ in 0..shift.steps_per_second / beats_per_second { @shift.step() }
+  for _ in 0..steps_per_second / beats_per_second { @shift.step() }
   @recent.append(news.between(before, @shift.lots))
   @recent.append(news.departures(were_open, @shift))
   if @shift.is_over() { @finish() }

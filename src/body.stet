@@ -3,6 +3,7 @@ part body_laws
 
 import vectors { vec2 }
 import ./dock { Rect, Vector }
+import ./steps { step_seconds }
 
 pub const min_kilos = 80
 pub const max_kilos = 240
@@ -76,6 +77,9 @@ pub fn Body.place_over(self, point: Vector) -> Vector? {
   none
 }
 
+// Whether a place that `place_over` gives is behind the waist.
+pub fn is_on_tail_fin(place: Vector) -> Bool { place.x < ribs[waist].along }
+
 pub fn Body.is_inside(self, area: Rect) -> Bool { @outline().all(corner => area.has(corner)) }
 
 pub fn Body.is_at_rest(self) -> Bool { @velocity.x == 0.0 and @velocity.y == 0.0 and @spin == 0.0 }
@@ -139,6 +143,6 @@ pub fn Body.coasted(self, friction: F64) -> Body {
   require friction > 0.0
 
   var moved = copy self
-  while not moved.is_at_rest() { moved.slide(friction, 0.01) }
+  while not moved.is_at_rest() { moved.slide(friction, step_seconds) }
   moved
 }

@@ -2,7 +2,8 @@
 // added up as the morning goes, so nothing can be paid twice.
 import ./auction { fish_per_buyer }
 import ./dock { Bay }
-import ./shift { Shift, steps_per_second }
+import ./shift { Shift }
+import ./steps { steps_per_second }
 import ./timetable { Truck }
 import ./tuna { Tuna }
 

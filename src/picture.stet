@@ -85,14 +85,9 @@ pub fn Picture.shade(edit self, area: Rect, ink_at: fn(Vector) -> Ink?) {
 
 pub fn Picture.fill(edit self, area: Rect, ink: Ink) { @shade(area, _ => ink) }
 
-// Draws one pixel in each `spacing`.
-pub fn Picture.line(edit self, from: Vector, to: Vector, ink: Ink, spacing: Int = 1) {
-  require spacing >= 1
-
+pub fn Picture.line(edit self, from: Vector, to: Vector, ink: Ink) {
   count = max(@pixel((to - from).max_abs_component()) + 1, 1)
-  for step in 0..=count {
-    if step % spacing == 0 { @dot(from.mix(to, F64(step) / F64(count)), ink) }
-  }
+  for step in 0..=count { @dot(from.mix(to, F64(step) / F64(count)), ink) }
 }
 
 pub fn Picture.label(edit self, center: Vector, text: Str, ink: Ink, is_urgent: Bool = false) {

@@ -2,7 +2,7 @@
 import vectors { vec2 }
 import ./auction
 import ./body { Body }
-import ./dock { Bay, Rect, Vector, floor }
+import ./dock { Bay, Rect, Vector, floor, quay }
 import ./glaze { Coats, Glaze }
 import ./news { Event }
 import ./picture { Ink, Picture }
@@ -20,6 +20,9 @@ const urgent_seconds = 30
 
 // In a smaller picture, an eye would take up the whole head.
 const min_scale_for_eyes = 1.3
+
+// Where the eye is on the spine, as a fraction of the fish's length.
+const eye_along = 0.33
 
 table bay_ink(bay: Bay) -> Ink {
   :one   => :bay_1
@@ -86,15 +89,15 @@ fn square_around(center: Vector, radius: F64) -> Rect {
 fn ground_ink(point: Vector, ice: Glaze, seconds: Int) -> Ink {
   (x, y) = (point.x.to_int_clamped(), point.y.to_int_clamped())
   if floor.has(point) { return floor_ink(ice.coats_at(point)) }
-  if dock.is_past_edge(point - 1.0) {
+  if point.x > quay.right or point.y > quay.bottom {
     return if (x + y * y * 3 + seconds) % 13 < 2 { :wave } else { :water }
   }
 
-  if point.x < floor.left - 1.0 {
+  if point.x < quay.left {
     return if auction.marks.any(mark => (mark.y - point.y).abs() < 3.0) { :door } else { :street }
   }
 
-  if point.y < floor.top - 1.0 { return :street }
+  if point.y < quay.top { return :street }
   if dock.is_past_edge(point) {
     return if (x + y) % 4 < 2 { :stripe } else { :street }
   }
@@ -152,13 +155,13 @@ fn paint_guide(edit canvas: Picture, fish: Body, push: Push) {
 
 fn paint_fish(edit canvas: Picture, fish: Tuna) {
   paint_shape(edit canvas, fish.body, place => skin_ink(fish, place))
-  if canvas.scale >= min_scale_for_eyes { canvas.dot(fish.body.spine(0.33), :eye) }
+  if canvas.scale >= min_scale_for_eyes { canvas.dot(fish.body.spine(eye_along), :eye) }
   canvas.label(fish.body.middle, "{fish.bay.number}", bay_ink(fish.bay))
 }
 
 // The tail has the color of the fish's bay.
 fn skin_ink(fish: Tuna, place: Vector) -> Ink {
-  if place.x < -0.33 { return bay_ink(fish.bay) }
+  if body.is_on_tail_fin(place) { return bay_ink(fish.bay) }
   if place.y > 0.0 { :belly } else if fish.is_bruised { :bruise } else { :back }
 }
 

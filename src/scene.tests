@@ -189,7 +189,7 @@ test "wherever a fish lies, it's only knocked by what's drawn there" (
     for y in 7..38 by 2 {
       fish = Body { kilos, middle: vec2(F64(x) + rng.float(), F64(y) + rng.float()), heading }
       var bounced = copy fish
-      _ = collisions.bounce_off_solids(edit bounced, open_bays)
+      collisions.bounce_off_solids(edit bounced, open_bays)
 
       // A lighter graze could fall between two of the points.
       if (bounced.middle - fish.middle).length() > 0.05 {

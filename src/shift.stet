@@ -6,13 +6,9 @@ import ./collisions { Move, MoveKind }
 import ./dock { Bay, Vector }
 import ./glaze { Glaze, Trail, no_trail }
 import ./pay
+import ./steps { step_seconds }
 import ./timetable { Truck }
 import ./tuna { Tuna, has_passed_the_edge, rests_in_its_bay }
-
-// The fastest fish moves about half a pace in a step, so it can't jump through anything.
-pub const steps_per_second = 100
-
-const step_seconds = 1.0 / F64(steps_per_second)
 
 // Each fish keeps its place in `lots` for the whole shift, and that index is its lot.
 pub type Shift {

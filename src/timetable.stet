@@ -1,6 +1,6 @@
 // When each buyer's truck is due out.
 import random
-import ./shift { steps_per_second }
+import ./steps { steps_per_second }
 
 // A truck's clock stops when it leaves, so `steps_left` then says how early it was.
 pub data Truck { steps_left: Size, has_left: Bool = false }
