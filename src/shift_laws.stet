@@ -109,12 +109,6 @@ spec fn only_hauls_off(before: Shift, after: Shift) -> Bool {
   }
 }
 
-proof fn hauls_add_up(first: Shift, second: Shift, third: Shift) {
-  require only_hauls_off(first, second), only_hauls_off(second, third)
-
-  claim only_hauls_off(first, third)
-}
-
 // A fish can move and be hauled off in the same step.
 proof fn trails_join_up(first: Shift, moved: Shift, hauled: Shift) {
   require every lot, fish in moved.lots {

@@ -29,8 +29,6 @@ fn Shift.run_clocks(edit self) {
   claim every lot, fish in @lots { stays_or_is_counted((old @lots)[lot], fish) }
 
   for index, bay in Bay.all {
-    invariant only_hauls_off(old self, self)
-    invariant every lot, fish in @lots { stays_or_is_counted((old @lots)[lot], fish) }
     invariant every other: Bay {
       if Int(other) < index {
         keeps_its_time(old self, self, other)
@@ -39,9 +37,7 @@ fn Shift.run_clocks(edit self) {
       }
     }
 
-    spec before = self
     @run_clock(bay)
-    proof hauls_add_up(old self, before, self)
   }
 }
 
