@@ -133,6 +133,27 @@ test "the screen has the clock, the tally and the fish in reach" {
   expect lines[22] == "Strength 5 ■■■■■···· at the middle   83 kg for bay 4"
 }
 
+test "the README's first push works on any morning" (seed: u64) {
+  var sitting = at_work(seed)
+  fish = copy sitting.game.shift.lots[1]
+  expect sitting.game.shift.lots.count(lot => lot.status is :on_dock) == 3
+  expect sitting.line(22).ends_with(" {fish.body.kilos} kg for bay {fish.bay.number}")
+  before = sitting.screen()
+  sitting.press(" ")
+  sitting.skip(2)
+
+  stopped = copy sitting.game.shift.lots[1].body
+  expect stopped.is_at_rest() and stopped.middle.x > 20.0 and stopped.middle.y == 22.0
+  expect before.lines()[12].char_list()[stopped.middle.x.to_int_clamped() + 2] == '░'
+  expect sitting.game.shift.glaze.coats_at(fish.body.middle) == 1
+  expect sitting.line(22).ends_with("No fish at the end of your pole.")
+
+  sitting.press("q")
+  expect sitting.game.phase is :paused and not sitting.session.has_quit()
+  sitting.press("q")
+  expect sitting.session.has_quit()
+}
+
 test "each heading shows its own count, on the top line and in the final tally" {
   var sitting = at_work()
   sitting.game = players.mixed_morning()
