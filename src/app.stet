@@ -19,7 +19,7 @@ pub type Phase = briefing | working | paused | finished
 pub type Interruption =
   | pause         // The player asked for it, and it lasts until they go back to work.
   | small_window  // There's no room to show the dock.
-  | stall         // The program was suspended or held up, as by Ctrl-Z.
+  | stall         // The program was suspended by Ctrl-Z, or held up.
 
 pub type App {
   pub readonly phase: Phase = :briefing,

@@ -16,7 +16,7 @@ const min_rows = 24
 // The clock turns red with this many seconds left.
 const hurry_seconds = 60
 
-// If this long goes by with no beat, the game has been kept waiting, as it is by Ctrl-Z.
+// If this long goes by with no beat, the game has been held up.
 const stall_time = 250ms
 
 const key_help = "arrows run · space push · tab aim · 1-9 strength · c call · p pause or quit"
@@ -47,6 +47,12 @@ fn keep_time(edit game: App, has_room: Bool) {
     on_beat(gap => {
       if gap >= stall_time { game.interrupt(:stall) }
       game.beat()
+    })
+
+    // The library stops its clock while Ctrl-Z has the game suspended, so that leaves no gap.
+    ui.intercept_keys(event => {
+      if event is :key(:char('z'), :ctrl) { game.interrupt(:stall) }
+      false  // The key goes on to suspend the game.
     })
   }
 }

@@ -82,7 +82,7 @@ fn Sitting.sit_out(edit self, interruption: Interruption, milliseconds: Int, key
       @session.resize((80, 24))
     }
 
-    // A suspended program gets no keys, and sees only that its clock has jumped.
+    // A program that's held up gets no keys, and sees only that its clock has jumped.
     :stall => @session.advance(300ms + Duration.from_ms(milliseconds))
   }
 }
@@ -269,6 +269,15 @@ test "however the game has waited, I stand still until I press a direction, whic
   expect sitting.game.porter.position == stopped_at
   sitting.tap(key)
   expect sitting.game.porter.position == dock.quay.nearest(stopped_at + direction.pace)
+}
+
+test "Ctrl-Z ends a run, though no time seems to pass while it has the game suspended" {
+  var sitting = at_work()
+  sitting.hold("d")
+  stopped_at = copy sitting.game.porter.position
+  sitting.press("\x1a")
+  sitting.wait(5)
+  expect sitting.game.porter.position == stopped_at and sitting.game.phase is :working
 }
 
 test "a gap between beats ends a run at a quarter of a second, and no sooner" {
