@@ -144,7 +144,9 @@ test "the README's first push works on any morning" (seed: u64) {
 
   stopped = copy sitting.game.shift.lots[1].body
   expect stopped.is_at_rest() and stopped.middle.x > 20.0 and stopped.middle.y == 22.0
-  expect before.lines()[12].char_list()[stopped.middle.x.to_int_clamped() + 2] == '░'
+  shoulder = stopped.spine(0.15)  // A heavy fish still hid the middle of its gray shape.
+  (column, row) = (shoulder.x.to_int_clamped(), 1 + shoulder.y.to_int_clamped() / 2)
+  expect before.lines()[row].char_list()[column] == '░'
   expect sitting.game.shift.glaze.coats_at(fish.body.middle) == 1
   expect sitting.line(22).ends_with("No fish at the end of your pole.")
 
