@@ -35,8 +35,10 @@ table keys_for(direction: Direction) -> [Key; 3] {
 pub fn show(edit game: App, has_color: Bool) {
   ui.with_size((columns, rows) => {
     has_room = columns >= min_columns and rows >= min_rows
-    keep_time(edit game, has_room)
     if has_room { show_game(edit game, has_color) } else { ask_for_room() }
+
+    // This comes last, so that the keys of play don't each cost it a pass of the view.
+    keep_time(edit game, has_room)
   })
 }
 
@@ -50,7 +52,7 @@ fn keep_time(edit game: App, has_room: Bool) {
     })
 
     // The library stops its clock while Ctrl-Z has the game suspended, so that leaves no gap.
-    ui.intercept_keys(event => {
+    ui.on_event(event => {
       if event is :key(:char('z'), :ctrl) { game.interrupt(:stall) }
       false  // The key goes on to suspend the game.
     })
